@@ -1,0 +1,28 @@
+// The grid that everything stands on. It's a slice through the sky, with y counting up from the
+// ground.
+
+pub const meters_per_cell = 100
+
+pub const last_column = 20
+pub const last_row = 14
+
+// The cloud, and the rain under it, hide these columns from the ground up to `cloud_top`.
+pub const cloud_left = 4
+pub const cloud_right = 16
+pub const cloud_top = 11
+
+pub type Column = Int where 0 <= it <= last_column
+pub type Row = Int where 0 <= it <= last_row
+
+pub data Point { x: Column, y: Row }
+pub Point is Ordered
+
+// Returns none if that's off the grid.
+pub fn point_at(x: Int, y: Int) -> Point? { Point { x: try Column.of(x), y: try Row.of(y) } }
+
+pub fn Point.is_in_cloud(self) -> Bool { cloud_left <= @x <= cloud_right and @y <= cloud_top }
+
+// A post has to stand at least two cells from the cloud.
+pub fn Point.is_clear_of_cloud(self) -> Bool {
+  @x <= cloud_left - 2 or @x >= cloud_right + 2 or @y >= cloud_top + 2
+}

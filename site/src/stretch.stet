@@ -1,0 +1,71 @@
+// A straight piece of a bolt or of a sketch.
+import ./grid { Point }
+
+pub data Stretch { from: Point, to: Point } where from != to
+pub Stretch is Ordered
+
+// Returns none if the two points are the same.
+pub fn between(from: Point, to: Point) -> Stretch? {
+  if from == to { none } else { Stretch { from, to } }
+}
+
+pub fn Stretch.is_in_cloud(self) -> Bool { @from.is_in_cloud() and @to.is_in_cloud() }
+
+// This is positive for a point on the left of the stretch's line, negative for one on the right,
+// and zero for one on the line.
+pub fn Stretch.side_of(self, point: Point) -> Int {
+  (@to.x - @from.x) * (point.y - @from.y) - (@to.y - @from.y) * (point.x - @from.x)
+}
+
+// Whether `later` keeps off this stretch, except that it may start from this one's end or start.
+pub fn Stretch.leaves_room_for(self, later: Stretch) -> Bool {
+  if later.from == @from or later.from == @to { return @side_of(later.to) != 0 }
+  @has_on_one_side(later) or later.has_on_one_side(self)
+}
+
+fn Stretch.has_on_one_side(self, other: Stretch) -> Bool {
+  (first, second) = (@side_of(other.from), @side_of(other.to))
+  (first > 0 and second > 0) or (first < 0 and second < 0)
+}
+
+// Whether the point `a` parts along one stretch is the point `b` parts along another, where each
+// has `parts` in all.
+spec fn meet(one: Stretch, a: Int, other: Stretch, b: Int, parts: Int) -> Bool {
+  one.from.x * (parts - a) + one.to.x * a == other.from.x * (parts - b) + other.to.x * b
+    and one.from.y * (parts - a) + one.to.y * a == other.from.y * (parts - b) + other.to.y * b
+}
+
+// If a stretch leaves room for a later one, then no point of the later one is on it, however finely
+// they're divided, except perhaps its start.
+pub proof fn room_means_no_touch(earlier: Stretch, a: Int, later: Stretch, b: Int, parts: Int) {
+  require earlier.leaves_room_for(later)
+  require 0 <= a <= parts and 0 < b <= parts
+
+  claim not meet(earlier, a, later, b, parts)
+
+  if meet(earlier, a, later, b, parts) {
+    sides_balance(earlier, a, later, b, parts)
+    sides_balance(later, b, earlier, a, parts)
+    no_balance(earlier.side_of(later.from), parts - b, earlier.side_of(later.to), b)
+    no_balance(later.side_of(earlier.from), parts - a, later.side_of(earlier.to), a)
+    prove earlier.side_of(earlier.from) == 0 and earlier.side_of(earlier.to) == 0
+  }
+}
+
+// Where two stretches meet, the ends of one balance across the line of the other.
+proof fn sides_balance(one: Stretch, a: Int, other: Stretch, b: Int, parts: Int) {
+  require meet(one, a, other, b, parts)
+
+  claim one.side_of(other.from) * (parts - b) + one.side_of(other.to) * b == 0
+}
+
+// Two weights on the same side never balance, and nor does one by itself.
+proof fn no_balance(first: Int, first_weight: Int, second: Int, second_weight: Int) {
+  require first_weight >= 0 and second_weight >= 0 and first_weight + second_weight > 0
+
+  claim if (first > 0 and second > 0)
+      or (first < 0 and second < 0)
+      or (first == 0 and second != 0 and second_weight > 0) {
+    first * first_weight + second * second_weight != 0
+  }
+}
