@@ -11,10 +11,23 @@ pub fn between(from: Point, to: Point) -> Stretch? {
 
 pub fn Stretch.is_in_cloud(self) -> Bool { @from.is_in_cloud() and @to.is_in_cloud() }
 
+pub fn Stretch.across(self) -> Int { @to.x - @from.x }
+pub fn Stretch.up(self) -> Int { @to.y - @from.y }
+
+// This and `distance_to` are measured in cells.
+pub fn Stretch.length(self) -> F64 { F64(@across()).hypot(F64(@up())) }
+
+pub fn Stretch.distance_to(self, x: F64, y: F64) -> F64 {
+  (right, above) = (x - F64(@from.x), y - F64(@from.y))
+  (across, up) = (F64(@across()), F64(@up()))
+  along = ((right * across + above * up) / (across * across + up * up)).clamp(0.0, 1.0)
+  (right - along * across).hypot(above - along * up)
+}
+
 // This is positive for a point on the left of the stretch's line, negative for one on the right,
 // and zero for one on the line.
 pub fn Stretch.side_of(self, point: Point) -> Int {
-  (@to.x - @from.x) * (point.y - @from.y) - (@to.y - @from.y) * (point.x - @from.x)
+  @across() * (point.y - @from.y) - @up() * (point.x - @from.x)
 }
 
 // Whether `later` keeps off this stretch, except that it may start from this one's end or start.
