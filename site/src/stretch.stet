@@ -11,6 +11,8 @@ pub fn between(from: Point, to: Point) -> Stretch? {
 
 pub fn Stretch.is_in_cloud(self) -> Bool { @from.is_in_cloud() and @to.is_in_cloud() }
 
+pub fn Stretch.reversed(self) -> Stretch { Stretch { from: @to, to: @from } }
+
 pub fn Stretch.across(self) -> Int { @to.x - @from.x }
 pub fn Stretch.up(self) -> Int { @to.y - @from.y }
 

@@ -1,0 +1,113 @@
+// A figure is what a set of lines looks like, with no memory of how it was drawn. Both a sketch and
+// a bolt are heard and scored as figures.
+import ./grid { Point }
+import ./stretch { Stretch }
+
+// A link joins a grid point to the very next one along its line, and points to the right or
+// straight up. A figure keeps its links in order, so there's only one way to store any picture.
+pub type Figure { pub readonly links: List<Stretch> }
+  claim every later in 0..@links.size {
+    every earlier in 0..later { @links[earlier] < @links[later] }
+  }
+
+pub fn Figure.new() -> Figure { Figure { links: [] } }
+
+pub fn Figure.of(lines: [Stretch]) -> Figure {
+  claim every link: Stretch {
+    result.links.has(link) == lines.any(line => links_of(line).has(link))
+  }
+
+  var figure = Figure()
+  for line in lines { figure.draw(line) }
+  figure
+}
+
+pub fn Figure.is_empty(self) -> Bool { @links.is_empty() }
+
+pub fn Figure.draw(edit self, line: Stretch) {
+  claim every link: Stretch {
+    @links.has(link) == (old @links.has(link) or links_of(line).has(link))
+  }
+
+  for link in links_of(line) { @add(link) }
+}
+
+fn Figure.add(edit self, link: Stretch) {
+  claim every other: Stretch {
+    @links.has(other) == (old @links.has(other) or other == link)
+  }
+
+  if @links.has(link) { return }
+  @links.insert(@links.find_where(other => link < other) else @links.size, link)
+}
+
+pub fn Figure.erase(edit self, link: Stretch) {
+  claim every other: Stretch {
+    @links.has(other) == (old @links.has(other) and other != link)
+  }
+
+  @links.retain(other => other != link)
+}
+
+// The points where the figure bends, forks or ends.
+pub fn Figure.kinks(self) -> List<Point> {
+  ends = Set.of(@links.flat_map(link => [link.from, link.to]))
+  var kinks = List<Point>()
+  for point in ends {
+    if not @runs_straight_through(point) { kinks.push(point) }
+  }
+
+  kinks
+}
+
+pub fn Figure.links_at(self, point: Point) -> List<Stretch> {
+  @links.filter(link => link.from == point or link.to == point)
+}
+
+fn Figure.runs_straight_through(self, point: Point) -> Bool {
+  [one, other] = @links_at(point) else return false
+  one.across() == other.across() and one.up() == other.up()
+}
+
+fn links_of(line: Stretch) -> List<Stretch> {
+  cut_at_grid_points(if line.from < line.to { line } else { line.reversed() })
+}
+
+fn cut_at_grid_points(line: Stretch) -> List<Stretch> {
+  count = line.across().gcd(line.up())
+  List.filled_by(count, i => Stretch {
+    from: part_way(line, i, count),
+    to: part_way(line, i + 1, count),
+  })
+}
+
+fn part_way(line: Stretch, steps: Int, count: Int) -> Point {
+  Point {
+    x: line.from.x + line.across() / count * steps,
+    y: line.from.y + line.up() / count * steps,
+  }
+}
+
+// Whether each of these lines is among the others, in one direction or the other.
+pub spec fn are_among(lines: [Stretch], others: [Stretch]) -> Bool {
+  every line in lines { others.has(line) or others.has(line.reversed()) }
+}
+
+// The same lines make the same figure, in any order, from either end, and however often repeated.
+pub proof fn drawing_order_is_forgotten(one: [Stretch], other: [Stretch]) {
+  require are_among(one, other) and are_among(other, one)
+
+  claim Figure.of(one) == Figure.of(other)
+
+  links_are_among(one, other)
+  links_are_among(other, one)
+  same_members_sorted(Figure.of(one).links, Figure.of(other).links, (a, b) => a < b)
+}
+
+proof fn links_are_among(lines: [Stretch], others: [Stretch]) {
+  require are_among(lines, others)
+
+  claim every link in Figure.of(lines).links { Figure.of(others).links.has(link) }
+
+  prove every line in lines { identical(links_of(line), links_of(line.reversed())) }
+}

@@ -1,0 +1,29 @@
+import math
+import ./shapes { at, line }
+
+test "a line is cut at each grid point that it passes through" {
+  expect Figure.of([line(8, 2, 4, 4)]).links == [line(4, 4, 6, 3), line(6, 3, 8, 2)]
+  expect Figure.of([line(5, 3, 5, 1)]).links == [line(5, 1, 5, 2), line(5, 2, 5, 3)]
+  expect Figure.of([line(4, 0, 6, 3)]).links == [line(4, 0, 6, 3)]
+}
+
+test "a line is the same figure whether it's drawn whole or in overlapping pieces" {
+  expect Figure.of([line(4, 0, 10, 3)]) == Figure.of([line(10, 3, 6, 1), line(4, 0, 8, 2)])
+}
+
+test "a line's links add up to its length, and its only kinks are its ends" (whole: Stretch) {
+  figure = Figure.of([whole])
+  expect (math.sum_of(figure.links, link => link.length()) - whole.length()).abs() < 0.000001
+  expect figure.kinks().sorted() == [whole.from, whole.to].sorted()
+}
+
+test "bends, forks and tips are kinks" {
+  figure = Figure.of([line(8, 10, 8, 4), line(8, 4, 10, 0), line(8, 7, 12, 5)])
+  expect figure.kinks().sorted() == [at(8, 4), at(8, 7), at(8, 10), at(10, 0), at(12, 5)]
+}
+
+test "erasing the middle of a line leaves two lines" {
+  var figure = Figure.of([line(5, 0, 5, 3)])
+  figure.erase(line(5, 1, 5, 2))
+  expect figure == Figure.of([line(5, 0, 5, 1), line(5, 3, 5, 2)])
+}
