@@ -1,0 +1,86 @@
+// What a post hears. Every meter of a figure makes the same noise at the same instant, and each
+// noise takes its own time to arrive. Claps and rumbles are just how those arrivals bunch up.
+import ./figure { Figure }
+import ./grid { Point }
+import ./travel { Tick, arrival_tick, spot_at, spots_along, tick_count }
+
+// Loudness is counted in meters of bolt. A tick that's this loud is part of a clap.
+pub const clap_level = 80
+
+// A real bolt cracks where it turns or ends. Here that's always loud enough to be a clap.
+const kink_level = clap_level
+
+// Loud ticks that are no further apart than this are heard as one clap.
+const widest_gap = 2
+
+// `levels` has how much sound arrives during each tick.
+pub data Trace { levels: List<Int> } where levels.size == tick_count
+
+// A burst of loud ticks, from `first` to `last` inclusive.
+pub data Clap { first: Tick, last: Tick }
+
+pub fn hear(figure: Figure, post: Point) -> Trace {
+  claim every kink in figure.kinks() { result.is_loud(arrival_tick(spot_at(kink), post)) }
+
+  var levels = List.filled(tick_count, 0)
+  for link in figure.links {
+    for spot in spots_along(link, 1) { levels[arrival_tick(spot, post)] += 1 }
+  }
+
+  for kink in figure.kinks() { levels[arrival_tick(spot_at(kink), post)] += kink_level }
+  Trace { levels }
+}
+
+pub fn Trace.is_loud(self, tick: Tick) -> Bool { @levels[tick] >= clap_level }
+
+pub fn Trace.claps(self) -> List<Clap> {
+  // No loud tick is left out, and no clap is made up or overlaps another.
+  claim every tick in 0..tick_count {
+    if @is_loud(tick) { result.any(clap => clap.covers(tick)) }
+  }
+
+  claim every clap in result { @is_loud(clap.first) and @is_loud(clap.last) }
+  claim every i in 1..result.size { result[i - 1].last < result[i].first }
+
+  var claps = List<Clap>()
+  for tick in 0..tick_count {
+    if not @is_loud(tick) { continue }
+    if claps.last() is some(latest) and tick - latest.last <= widest_gap {
+      claps[claps.size - 1].last = tick
+    } else {
+      claps.push(Clap { first: tick, last: tick })
+    }
+  }
+
+  claps
+}
+
+// How much of two traces is the same, as a percentage. It's 100 only if all of it is.
+pub fn Trace.likeness(self, other: Trace) -> Int {
+  var shared = 0, total = 0
+  for tick in 0..tick_count {
+    shared += min(@levels[tick], other.levels[tick])
+    total += max(@levels[tick], other.levels[tick])
+  }
+
+  if total == 0 { 100 } else { shared * 100 / total }
+}
+
+pub fn Clap.covers(self, tick: Tick) -> Bool { @first <= tick <= @last }
+
+// The time halfway through the clap, in ticks.
+pub fn Clap.middle(self) -> F64 { F64(@first + @last + 1) / 2.0 }
+
+// Whether a point is on the arc that this clap draws around its post.
+pub fn Clap.could_be_from(self, point: Point, post: Point) -> Bool {
+  @covers(arrival_tick(spot_at(point), post))
+}
+
+// The puzzle is fair: wherever a post stands, each kink is on the arc of one of its claps.
+pub proof fn every_kink_has_an_arc(figure: Figure, post: Point) {
+  claim if hear(figure, post) returns trace {
+    if figure.kinks() returns kinks {
+      every kink in kinks { trace.claps().any(clap => clap.could_be_from(kink, post)) }
+    }
+  }
+}
