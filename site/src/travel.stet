@@ -30,6 +30,8 @@ pub fn spots_along(line: Stretch, meters: Int) -> List<Spot> {
 }
 
 pub fn squared_distance(one: Spot, other: Spot) -> Int {
+  claim result >= 0 and (result == 0) == (one == other)
+
   (one.x - other.x) * (one.x - other.x) + (one.y - other.y) * (one.y - other.y)
 }
 

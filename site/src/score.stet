@@ -1,0 +1,66 @@
+// A sketch is scored by distance, both ways. A sketch that leaves out a branch is far from some of
+// the bolt, and one that scribbles over everything is mostly far from the bolt itself.
+import ./figure { Figure }
+import ./stretch { Stretch }
+import ./travel { Spot, spots_along, squared_distance }
+
+// A line earns full credit if it's exactly right, and less in proportion until it's this far off.
+pub const reach_meters = 200
+const reach_cm = reach_meters * 100
+
+// Both figures are measured at spots that are this far apart.
+const meters_per_spot = 10
+
+pub type Percent = Int where 0 <= it <= 100
+
+// `found` is how near the bolt is to the sketch, and `on_target` how near the sketch is to the
+// bolt.
+pub data Score { found: Percent, on_target: Percent }
+
+pub fn Score.points(self) -> Percent { @found * @on_target / 100 }
+
+pub fn of(sketch: Figure, bolt: Figure) -> Score {
+  (drawn, real) = (spots_of(sketch), spots_of(bolt))
+  Score { found: nearness(real, drawn), on_target: nearness(drawn, real) }
+}
+
+fn spots_of(figure: Figure) -> List<Spot> {
+  figure.links.flat_map(link => spots_along(link, meters_per_spot))
+}
+
+// The average credit of `spots`.
+fn nearness(spots: [Spot], targets: [Spot]) -> Percent {
+  claim (result == 100) == (not spots.is_empty() and spots.all(spot => targets.has(spot)))
+  claim if targets.is_empty() { result == 0 }
+
+  if spots.is_empty() { return 0 }
+  var total = 0
+  for spot in spots { total += reach_cm - gap(spot, targets) }
+  total * 100 / (spots.size * reach_cm)
+}
+
+// The distance to the nearest target in centimeters, or `reach_cm` if none is within reach.
+fn gap(spot: Spot, targets: [Spot]) -> Int {
+  claim 0 <= result <= reach_cm
+  claim (result == 0) == targets.has(spot)
+  claim if targets.is_empty() { result == reach_cm }
+
+  var least = reach_cm * reach_cm
+  for i, target in targets {
+    invariant 0 <= least <= reach_cm * reach_cm and (least == 0) == targets[..i].has(spot)
+    invariant i > 0 or least == reach_cm * reach_cm
+
+    least = min(least, squared_distance(spot, target))
+  }
+
+  least.isqrt()
+}
+
+// The same lines get the same score, in any order, from either end, and however often repeated.
+pub proof fn drawing_order_is_ignored(one: [Stretch], other: [Stretch], bolt: Figure) {
+  require figure.are_among(one, other) and figure.are_among(other, one)
+
+  claim of(Figure.of(one), bolt) == of(Figure.of(other), bolt)
+
+  figure.drawing_order_is_forgotten(one, other)
+}
