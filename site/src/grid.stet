@@ -26,3 +26,10 @@ pub fn Point.is_in_cloud(self) -> Bool { cloud_left <= @x <= cloud_right and @y 
 pub fn Point.is_clear_of_cloud(self) -> Bool {
   @x <= cloud_left - 2 or @x >= cloud_right + 2 or @y >= cloud_top + 2
 }
+
+pub const all_points: List<Point> = List.filled_by((last_column + 1) * (last_row + 1), i => Point {
+  x: i / (last_row + 1),
+  y: i % (last_row + 1),
+})
+
+pub const cloud_points: List<Point> = all_points.filter(point => point.is_in_cloud())

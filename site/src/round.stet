@@ -1,0 +1,98 @@
+// One storm being played: its hidden bolt, the posts that have heard it, and the player's sketch.
+import ./figure { Figure }
+import ./grid { Point }
+import ./score { Score }
+import ./storm { Storm }
+import ./thunder { Clap, Trace, hear }
+
+// `arcs` has the claps that the player has selected.
+pub data Post { place: Point, trace: Trace, arcs: List<Clap> = [] }
+
+pub type Round {
+  pub readonly storm: Storm,
+  bolt: Figure,
+  pub readonly posts: List<Post> = [],
+  pub readonly sketch: Figure = Figure(),
+  pub readonly has_flashed: Bool = false,
+}
+  // There's only one strike, and every post hears that one.
+  claim @bolt == Figure.of(@storm.bolt().stretches)
+  claim every post in @posts { post.trace == hear(@bolt, post.place) }
+  claim @posts.size <= @storm.level.posts
+  claim every post in @posts { post.place.is_clear_of_cloud() }
+
+pub fn Round.new(storm: Storm) -> Round { Round { storm, bolt: Figure.of(storm.bolt().stretches) } }
+
+pub fn Round.posts_left(self) -> Int { @storm.level.posts - @posts.size }
+
+pub fn Round.post_at(self, place: Point) -> Int? { @posts.find_where(post => post.place == place) }
+
+pub fn Round.can_place(self, place: Point) -> Bool {
+  place.is_clear_of_cloud() and @posts_left() > 0 and @post_at(place) is none
+}
+
+// Returns false if a post can't go there. One may still be placed after the flash, just to listen.
+pub fn Round.place_post(edit self, place: Point) -> Bool {
+  claim result == old @can_place(place)
+  claim identical(self, Round { ..old self, posts: @posts })
+  claim if result {
+    @posts.size == old @posts.size + 1 and @posts[..old @posts.size] == old @posts
+  } else {
+    @posts == old @posts
+  }
+
+  if not @can_place(place) { return false }
+  @posts.push(Post { place, trace: hear(@bolt, place) })
+  true
+}
+
+// Any of these that the post didn't hear are left out.
+pub fn Round.set_arcs(edit self, index: Int, claps: [Clap]) {
+  require 0 <= index < @posts.size
+  claim identical(self, Round { ..old self, posts: @posts })
+
+  @posts[index].arcs = @posts[index].trace.claps().filter(clap => claps.has(clap))
+}
+
+// Once the bolt has been seen, the sketch can't be touched up.
+pub fn Round.set_sketch(edit self, take sketch: Figure) {
+  claim identical(
+    self,
+    if old @has_flashed { old self } else { Round { ..old self, sketch: old sketch } },
+  )
+
+  if not @has_flashed { @sketch = sketch }
+}
+
+pub fn Round.flash(edit self) {
+  claim identical(self, Round { ..old self, has_flashed: true })
+
+  @has_flashed = true
+}
+
+// This is the only way to get at the bolt.
+pub fn Round.revealed_bolt(self) -> Figure? {
+  claim if @has_flashed { result == @bolt } else { result is none }
+
+  if @has_flashed { @bolt } else { none }
+}
+
+pub fn Round.score(self) -> Score? {
+  claim if @has_flashed { result == score.of(@sketch, @bolt) } else { result is none }
+
+  score.of(@sketch, try @revealed_bolt())
+}
+
+// A point in the cloud, and how many posts have an arc through it.
+pub data Crossing { key point: Point, posts: Int }
+
+// The points where the arcs of two or more posts agree.
+pub fn crossings(posts: [Post]) -> List<Crossing> {
+  var found = List<Crossing>()
+  for point in grid.cloud_points {
+    count = posts.count(post => post.arcs.any(clap => clap.could_be_from(point, post.place)))
+    if count >= 2 { found.push(Crossing { point, posts: count }) }
+  }
+
+  found
+}

@@ -1,0 +1,46 @@
+import ./shapes { at, line }
+
+// Its bolt runs (11, 11), (8, 8), (9, 3), (8, 0), with a branch from (9, 3) to (6, 0).
+const first_spark = Storm { level: :spark, number: 1 }
+
+fn with_three_posts(storm: Storm) -> Round {
+  var round = Round(storm)
+  for place in [at(1, 0), at(19, 0), at(12, 13)] { _ = round.place_post(place) }
+  round
+}
+
+test "a post can't go in the cloud, beside it, or on another, and there are only so many" {
+  var round = Round(first_spark)
+  expect not round.place_post(at(10, 5)) and not round.place_post(at(3, 0))
+  expect not round.place_post(at(17, 12)) and not round.place_post(at(10, 12))
+  expect round.place_post(at(2, 0)) and not round.place_post(at(2, 0))
+  expect round.place_post(at(18, 0)) and round.place_post(at(10, 13))
+  expect round.posts_left() == 0 and not round.place_post(at(0, 0))
+}
+
+test "a clap that the post didn't hear draws no arc" {
+  var round = with_three_posts(first_spark)
+  heard = round.posts[0].trace.claps()[0]
+  round.set_arcs(0, [Clap { first: 3, last: 9 }, heard, heard])
+  expect round.posts.map(post => post.arcs.size) == [1, 0, 0]
+}
+
+test "with every arc drawn, all the posts agree at each kink" (storm: Storm) {
+  var round = with_three_posts(storm)
+  expect crossings(round.posts).is_empty()
+  for i in 0..round.posts.size { round.set_arcs(i, round.posts[i].trace.claps()) }
+  for part in storm.bolt().stretches {
+    expect crossings(round.posts).has(Crossing { point: part.from, posts: storm.level.posts })
+    expect crossings(round.posts).has(Crossing { point: part.to, posts: storm.level.posts })
+  }
+}
+
+test "the bolt and the score are hidden until the flash, and then the sketch is final" {
+  var round = Round(first_spark)
+  round.set_sketch(Figure.of([line(16, 0, 16, 4)]))
+  expect round.revealed_bolt() is none and round.score() is none
+
+  round.flash()
+  round.set_sketch(round.revealed_bolt() else panic("the flash shows the bolt"))
+  expect round.score() == Score { found: 0, on_target: 0 }
+}
