@@ -33,3 +33,7 @@ pub const all_points: List<Point> = List.filled_by((last_column + 1) * (last_row
 })
 
 pub const cloud_points: List<Point> = all_points.filter(point => point.is_in_cloud())
+
+// The points where a line or a post may go.
+pub const usable_points: List<Point> =
+  all_points.filter(point => point.is_in_cloud() or point.is_clear_of_cloud())

@@ -1,0 +1,20 @@
+.stage {
+  position: relative;
+  overflow: hidden;
+  border-radius: 14px;
+  box-shadow: 0 0 0 1px var(--edge);
+}
+
+#sky {
+  position: relative;
+  display: block;
+  width: 100%;
+  cursor: crosshair;
+  touch-action: none;
+  user-select: none;
+}
+
+.cloud-points { stroke: #b4bcf0; stroke-width: 3.2; stroke-linecap: round; opacity: 0.5 }
+.post-points { stroke: #b4bcf0; stroke-width: 2.6; stroke-linecap: round; opacity: 0.3 }
+.scale path { fill: none; stroke: var(--faint) }
+.scale text { fill: var(--faint); font-size: 14px }
