@@ -12,7 +12,7 @@ main {
   gap: 16px;
 }
 
-.board { display: grid; grid-template-columns: minmax(0, 1fr); gap: 10px }
+.board, .panel { display: grid; grid-template-columns: minmax(0, 1fr); gap: 10px }
 
 @media (width < 920px) {
   .page { padding-inline: 10px }

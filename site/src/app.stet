@@ -1,5 +1,7 @@
 // The Shape of Thunder: redraw a hidden lightning bolt from what a few listening posts hear.
+import ./game
 import ./sky { Sky }
+import ./traces { TraceCard }
 
 view Page() {
   <div class="page dark">
@@ -8,6 +10,9 @@ view Page() {
     </header>
     <main>
       <div class="board"><Sky/></div>
+      <div class="panel">
+        for i, post in game.current.posts key i { <TraceCard post={post} index={i}/> }
+      </div>
     </main>
   </div>
 }

@@ -1,5 +1,6 @@
 // Where the grid lies in the picture of the sky, whose y counts down from the top.
 import ./grid { Point }
+import ./travel
 
 pub const cell = 40.0
 pub const width = 880.0
@@ -10,6 +11,9 @@ const margin = 40.0
 
 pub fn x(column: Int) -> F64 { margin + F64(column) * cell }
 pub fn y(row: Int) -> F64 { ground - F64(row) * cell }
+
+// How far sound goes across the picture in this many ticks.
+pub fn distance(ticks: F64) -> F64 { travel.meters(ticks) / F64(grid.meters_per_cell) * cell }
 
 // An SVG transform that moves the origin to a grid point.
 pub fn move_to(point: Point) -> Text { "translate({x(point.x)} {y(point.y)})" }

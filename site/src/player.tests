@@ -10,3 +10,14 @@ pub fn click_at(tab: BrowserTab, x: Int, y: Int) {
   tab.pointer_down()
   tab.pointer_up()
 }
+
+pub fn place_three_posts(tab: BrowserTab) {
+  click_at(tab, 1, 0)
+  click_at(tab, 19, 0)
+  click_at(tab, 14, 13)
+}
+
+// Reads a number from an attribute of the one element that matches.
+pub fn number(tab: BrowserTab, selector: Str, name: Str) -> F64 {
+  tab.attribute(css(selector), name)?.to_float() else panic("{selector} has no number in {name}")
+}

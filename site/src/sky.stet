@@ -1,4 +1,5 @@
 // The picture that the game is played on.
+import ./arcs { Arcs }
 import ./frame
 import ./game
 import ./grid
@@ -16,6 +17,7 @@ pub view Sky() {
       on.click={game.place_post(frame.position_of(event).nearest(grid.usable_points))}
     >
       <Grid/>
+      <Arcs/>
       for i, post in game.current.posts key i { <Mast place={post.place} index={i}/> }
     </svg>
   </div>

@@ -1,0 +1,56 @@
+.trace-card { padding: 10px 14px 6px; border: 1px solid var(--edge); border-radius: 14px; background: var(--panel) }
+
+header { display: flex; align-items: center; gap: 6px; margin-bottom: 6px }
+
+h2 {
+  flex: none;
+  width: 26px;
+  margin: 0 2px 0 0;
+  border-radius: 7px;
+  background: var(--post);
+  color: var(--night);
+  font: 700 0.95rem / 26px var(--font-sans);
+  text-align: center;
+}
+
+.summary { margin: 0 auto 0 0; color: var(--faint); font-size: 0.85rem }
+
+/* The pins are above the drawing, and the seconds are below it. */
+.chart { position: relative; padding-block: 16px 10px }
+.chart svg { display: block; width: 100%; height: clamp(84px, (100dvh - 420px) / 3, 180px) }
+
+.heard {
+  fill: color-mix(in srgb, var(--post) 45%, transparent);
+  stroke: var(--post);
+  stroke-linejoin: round;
+  vector-effect: non-scaling-stroke;
+}
+
+.second {
+  position: absolute;
+  inset-block: 16px 0;
+  display: flex;
+  align-items: end;
+  padding-left: 4px;
+  border-left: 1px solid #ffffff14;
+  color: var(--faint);
+  font-size: 0.72rem;
+  line-height: 1.2;
+  white-space: nowrap;
+  pointer-events: none;
+}
+
+.clap { position: absolute; inset-block: 0; width: auto; min-width: 0; padding: 0; border-radius: 4px; background: none; cursor: pointer }
+.clap:hover { background: #ffffff12 }
+
+.pin {
+  position: absolute;
+  top: 3px;
+  width: 9px;
+  height: 9px;
+  border: 1.5px solid var(--post);
+  border-radius: 50%;
+  translate: -50%;
+}
+
+.clap[aria-pressed="true"] .pin { background: var(--post); box-shadow: 0 0 8px var(--post) }
