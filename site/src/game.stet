@@ -1,12 +1,28 @@
 // The round that's being played. Every change to it goes through this file.
 import ./grid { Point }
+import ./playback { Recording }
 import ./round { Round }
 import ./storm { Storm }
 import ./thunder { Clap }
 
 pub var current = Round(Storm { level: :spark, number: 1 })
 
-pub fn place_post(place: Point) { _ = @current.place_post(place) }
+// Places a post if there's room for one, and plays what the post at that place hears.
+pub fn listen_at(place: Point) {
+  _ = @current.place_post(place)
+  if @current.post_at(place) is some(index) { play(:strike(index)) }
+}
+
+fn play(recording: Recording) {
+  match recording {
+    :strike(index) =>
+      playback.play(recording, @current.posts[index].trace, @current.posts[index].place)
+  }
+}
+
+pub fn play_or_stop(recording: Recording) {
+  if playback.recording == recording { playback.stop() } else { play(recording) }
+}
 
 pub fn set_arcs(index: Int, claps: [Clap]) { @current.set_arcs(index, claps) }
 

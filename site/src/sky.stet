@@ -5,6 +5,7 @@ import ./game
 import ./grid
 import ./posts { Mast }
 import ./scenery { Scenery }
+import ./wavefront { Wavefront }
 
 pub view Sky() {
   <div class="stage">
@@ -14,12 +15,13 @@ pub view Sky() {
       viewBox="0 0 {frame.width} {frame.height}"
       role="application"
       aria-label="The sky"
-      on.click={game.place_post(frame.position_of(event).nearest(grid.usable_points))}
+      on.click={game.listen_at(frame.position_of(event).nearest(grid.usable_points))}
     >
       <Grid/>
       <Arcs/>
       for i, post in game.current.posts key i { <Mast place={post.place} index={i}/> }
     </svg>
+    <Wavefront/>
   </div>
 }
 

@@ -54,3 +54,12 @@ h2 {
 }
 
 .clap[aria-pressed="true"] .pin { background: var(--post); box-shadow: 0 0 8px var(--post) }
+
+.playhead {
+  position: absolute;
+  inset-block: 16px 10px;
+  width: 2px;
+  background: #fff;
+  translate: -50%;
+  pointer-events: none;
+}

@@ -1,6 +1,8 @@
 // The card that shows what one post heard.
+import icons { Icon }
 import ./chart { Span }
 import ./game
+import ./playback { Recording }
 import ./posts { letter }
 import ./round { Post }
 
@@ -13,6 +15,11 @@ pub view TraceCard(post: Post, index: Int) {
     <header>
       <h2><span class="sr-only">"Post "</span>{letter(index)}</h2>
       <p class="summary">{@claps.size.with_noun("clap", "claps")}</p>
+      <PlayButton
+        recording={:strike(index)}
+        label="Strike"
+        aria-label="Strike at post {letter(index)}"
+      />
       <button
         class="small ghost"
         aria-label="All arcs of post {letter(index)}"
@@ -33,6 +40,7 @@ pub view TraceCard(post: Post, index: Int) {
       for (second, ticks) in @span.seconds() key second {
         <span class="second" style.left="{@span.percent(ticks)}%">"{second} s"</span>
       }
+      if playback.recording == :strike(index) { <Playhead span={@span}/> }
       <ClapButtons post={post} index={index} span={@span}/>
     </div>
   </section>
@@ -55,4 +63,22 @@ view ClapButtons(post: Post, index: Int, span: Span) {
       ></span>
     </button>
   }
+}
+
+view PlayButton(recording: Recording, label: Str, ...button) {
+  live is_playing = playback.recording == recording
+
+  <button
+    class="small ghost"
+    aria-pressed={@is_playing}
+    on.click={game.play_or_stop(recording)}
+    ...
+  >
+    <Icon name={if @is_playing { icons.square } else { icons.play }}/>{label}
+  </button>
+}
+
+// It waits at the left while the sound is still crossing the open air.
+view Playhead(span: Span) {
+  <span class="playhead" style.left="{span.percent(playback.ticks).clamp(0.0, 100.0)}%"></span>
 }

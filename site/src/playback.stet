@@ -1,0 +1,48 @@
+// The thunder that's playing now, and how far it has got.
+import ./grid { Point }
+import ./speaker { Speaker }
+import ./synth
+import ./thunder { Trace }
+import ./travel { ms_per_tick }
+
+// Each case holds the index of the post that's listening.
+pub type Recording = strike(Int)
+
+pub var recording: Recording? = none
+
+// The time since the strike.
+pub var ticks = 0.0
+
+pub var is_muted = false
+
+pub action play(chosen: Recording, trace: Trace, post: Point) {
+  restart if running
+
+  @recording = chosen
+  @ticks = 0.0
+  if not @is_muted { Speaker.play(synth.samples(trace), pan_toward_cloud(post)) }
+
+  start = await Window.next_frame()
+  end = F64(synth.duration(trace))
+  while @ticks < end {
+    now = await Window.next_frame()
+    @ticks = (now - start) / F64(ms_per_tick)
+  }
+
+  @recording = none
+}
+
+pub fn stop() {
+  play.stop()
+  Speaker.stop()
+  @recording = none
+}
+
+// A muted thunder still plays across the screen.
+pub fn toggle_mute() {
+  @is_muted = not @is_muted
+  if @is_muted { Speaker.stop() }
+}
+
+// A post on the left hears the cloud on its right.
+fn pan_toward_cloud(post: Point) -> F64 { 0.4 - 0.8 * F64(post.x) / F64(grid.last_column) }

@@ -1,0 +1,58 @@
+import test_tabs { css, open_tab, wait }
+import ./figure { Figure }
+import ./player { click_at, number }
+import ./shapes { at }
+import ./storm { Storm }
+import ./thunder { hear }
+
+data FakeSpeaker {}
+
+FakeSpeaker is Speaker {
+  fn play(self, _samples: [F32], _pan: F64) {}
+  fn stop(self) {}
+}
+
+with test_tabs
+
+test "each new post plays the same bolt, as it's heard from there" with Speaker = FakeSpeaker {} {
+  tab = open_tab("/?storm=spark-1")
+  bolt = Figure.of(Storm { level: :spark, number: 1 }.bolt().stretches)
+  for i, place in [at(1, 0), at(19, 6)] {
+    click_at(tab, place.x, place.y)
+    expect Speaker.play.calls[i].args.samples == synth.samples(hear(bolt, place))
+  }
+
+  expect Speaker.play.calls[0].args.pan > 0.0 and Speaker.play.calls[1].args.pan < 0.0
+}
+
+test "the ring and the playhead move at the speed of sound, and go when the thunder ends" {
+  tab = open_tab("/?storm=spark-1")
+  click_at(tab, 1, 0)
+  wait(2s)
+
+  // That's 686 m at 0.4 units a meter, give or take two frames.
+  expect number(tab, ".ring", "r").is_near(274.4, 5.0)
+  expect tab.bounding_box(css(".playhead")).x.is_near(tab.bounding_boxes(css(".second"))[1].x, 5.0)
+  wait(4s)
+  expect tab.count(css(".ring")) == 0 and tab.count(css(".playhead")) == 0
+}
+
+test "only one thunder plays at a time, and its button stops it" {
+  tab = open_tab("/?storm=spark-1")
+  click_at(tab, 1, 0)
+  click_at(tab, 19, 0)
+  expect tab.count(css(".ring")) == 1 and tab.count(css(".ring.post-1")) == 1
+  tab.click("Strike at post A")
+  expect tab.count(css(".ring")) == 1 and tab.count(css(".ring.post-0")) == 1
+  tab.click("Strike at post A")
+  expect tab.count(css(".ring")) == 0
+}
+
+test "muting silences the thunder, which still plays on the screen" with Speaker = FakeSpeaker {} {
+  tab = open_tab("/?storm=spark-1")
+  click_at(tab, 1, 0)
+  tab.click("Mute")
+  expect Speaker.stop.calls.size == 1
+  click_at(tab, 19, 0)
+  expect Speaker.play.calls.size == 1 and tab.count(css(".ring.post-1")) == 1
+}
