@@ -1,31 +1,41 @@
 // The Shape of Thunder: redraw a hidden lightning bolt from what a few listening posts hear.
 import icons { Icon }
+import widgets/shortcuts
+import widgets/tooltips { Tooltips }
+import ./commands
 import ./game
 import ./playback
 import ./sky { Sky }
 import ./speaker { Speaker, WebAudio }
+import ./toolbar { Toolbar }
 import ./traces { TraceCard }
 
 with Speaker = WebAudio {}
 
 view Page() {
-  <div class="page dark">
+  var listener = shortcuts.Listener()
+
+  <div
+    class="page dark"
+    on.keydown={if @listener.press(event, commands.keyed) is some(chosen) { commands.run(chosen) }}
+  >
     <header>
       <h1>"The Shape of " <em>"Thunder"</em></h1>
       <button
         class="ghost icon"
         aria-label="Mute"
         aria-pressed={playback.is_muted}
-        on.click={playback.toggle_mute()}
+        on.click={commands.run(:mute)}
       >
         <Icon name={if playback.is_muted { icons.volume_x } else { icons.volume_2 }}/>
       </button>
     </header>
     <main>
-      <div class="board"><Sky/></div>
+      <div class="board"><Sky/><Toolbar/></div>
       <div class="panel">
         for i, post in game.current.posts key i { <TraceCard post={post} index={i}/> }
       </div>
     </main>
+    <Tooltips/>
   </div>
 }

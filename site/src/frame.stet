@@ -1,5 +1,6 @@
 // Where the grid lies in the picture of the sky, whose y counts down from the top.
 import ./grid { Point }
+import ./stretch { Stretch }
 import ./travel
 
 pub const cell = 40.0
@@ -18,6 +19,15 @@ pub fn distance(ticks: F64) -> F64 { travel.meters(ticks) / F64(grid.meters_per_
 // An SVG transform that moves the origin to a grid point.
 pub fn move_to(point: Point) -> Text { "translate({x(point.x)} {y(point.y)})" }
 
+pub fn path(lines: [Stretch]) -> Text {
+  lines.map(line => "M{x(line.from.x)} {y(line.from.y)}L{x(line.to.x)} {y(line.to.y)}").join("")
+}
+
+// A line that has no length is drawn as a dot, if it has round ends.
+pub fn dots(points: [Point]) -> Text {
+  points.map(point => "M{x(point.x)} {y(point.y)}h0").join("")
+}
+
 // A position on the grid, in cells, that needn't be a whole point.
 pub data Position { x: F64, y: F64 }
 
@@ -27,7 +37,19 @@ pub fn position_of(event: PointerEvent) -> Position {
   Position { x: (event.x * scale - margin) / cell, y: (ground - event.y * scale) / cell }
 }
 
+pub fn Position.of(point: Point) -> Position { Position { x: F64(point.x), y: F64(point.y) } }
+
+pub fn Position.distance_to(self, other: Position) -> F64 { (other.x - @x).hypot(other.y - @y) }
+
+pub fn Position.toward(self, other: Position, fraction: F64) -> Position {
+  Position { x: @x + (other.x - @x) * fraction, y: @y + (other.y - @y) * fraction }
+}
+
+pub fn Position.is_on_letter_of(self, post: Point) -> Bool {
+  @distance_to(Position { x: F64(post.x), y: F64(post.y) + 0.7 }) < 0.5
+}
+
 pub fn Position.nearest(self, points: [Point]) -> Point {
-  points.min_by(point => (F64(point.x) - @x).hypot(F64(point.y) - @y))
+  points.min_by(point => @distance_to(Position.of(point)))
     else panic("there are no points to choose from")
 }

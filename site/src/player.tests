@@ -21,3 +21,13 @@ pub fn place_three_posts(tab: BrowserTab) {
 pub fn number(tab: BrowserTab, selector: Str, name: Str) -> F64 {
   tab.attribute(css(selector), name)?.to_float() else panic("{selector} has no number in {name}")
 }
+
+pub fn drag_line(tab: BrowserTab, x1: Int, y1: Int, x2: Int, y2: Int) {
+  point_to(tab, x1, y1)
+  tab.pointer_down()
+  point_to(tab, x2, y2)
+  tab.pointer_up()
+}
+
+// The sketch's SVG path, in which a grid point is at 40 + 40x across and 610 - 40y down.
+pub fn sketch(tab: BrowserTab) -> Text { tab.attribute(css(".sketch"), "d") else "" }

@@ -5,8 +5,8 @@ import ./grid { Point }
 pub fn letter(index: Int) -> Str { ["A", "B", "C"][index] }
 
 // A post's microphone is at its grid point. One that's off the ground hangs from a balloon.
-pub view Mast(place: Point, index: Int, ...g) {
-  <g class="mast post-{index}" transform={frame.move_to(place)} ...>
+pub view Mast(place: Point, index: Int) {
+  <g class="mast post-{index}" transform={frame.move_to(place)}>
     if place.y == 0 {
       <path class="rigging" d="M0 0 V-16 M-8 8 L0 0 L8 8"/>
     } else {

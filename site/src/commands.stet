@@ -1,0 +1,29 @@
+// What the buttons and the keys can do, so that the two always agree.
+import widgets/shortcuts { Command }
+import ./game
+import ./pen
+import ./playback
+
+pub type Action = pencil | eraser | undo | redo | clear | cancel | mute
+
+pub const keyed: List<Command<Action>> = [
+  Command { id: :pencil, label: "Draw", keys: "d" },
+  Command { id: :eraser, label: "Erase", keys: "e" },
+  Command { id: :undo, label: "Undo", keys: "mod+z" },
+  Command { id: :redo, label: "Redo", keys: "mod+shift+z" },
+  Command { id: :cancel, label: "End a line, and stop the thunder", keys: "escape" },
+  Command { id: :mute, label: "Mute", keys: "m" },
+]
+
+pub fn run(chosen: Action) {
+  pen.lift()
+  match chosen {
+    :pencil => pen.choose(:pencil)
+    :eraser => pen.choose(:eraser)
+    :undo => game.undo_change()
+    :redo => game.redo_change()
+    :clear => game.erase(game.current.sketch.links)
+    :cancel => playback.stop()
+    :mute => playback.toggle_mute()
+  }
+}

@@ -1,0 +1,126 @@
+// What a pointer does in the sky. A gesture changes nothing until it's let go, so one that's
+// interrupted leaves no mark.
+import ./frame { Position }
+import ./game
+import ./grid { Point }
+import ./stretch { Stretch }
+
+pub type Tool = pencil | eraser
+
+// `wiped` has the links that the eraser has passed over.
+data Press { pointer: Int, start: Point, wiped: List<Stretch> = [] }
+
+// In cells.
+const eraser_radius = 0.4
+
+pub var tool = Tool.pencil
+
+// Where the last click left the pencil. The next click draws a line from there.
+pub var anchor: Point? = none
+
+var position: Position? = none
+var press: Press? = none
+
+// The grid point that's being pointed at.
+pub live cursor = @position.map(here => snap(here))
+
+// The line that letting go, or the next click, would draw.
+pub live next_line = find_next_line()
+
+// The links that letting go, or the next click, would erase.
+pub live doomed = if @press is some(press) { press.wiped } else { under_eraser(@position) }
+
+fn snap(here: Position) -> Point {
+  if @press is some(press) and press.start.is_in_cloud() { return here.nearest(grid.cloud_points) }
+
+  // A post's letter is above its point, and a click there mustn't use up another post.
+  for post in game.current.posts {
+    if here.is_on_letter_of(post.place) { return post.place }
+  }
+
+  here.nearest(grid.usable_points)
+}
+
+fn find_next_line() -> Stretch? {
+  to = try @cursor
+  from = if @press is some(press) and press.start != to { press.start } else { try @anchor }
+  if @tool == :pencil and from.is_in_cloud() and to.is_in_cloud() {
+    stretch.between(from, to)
+  } else {
+    none
+  }
+}
+
+fn under_eraser(place: Position?) -> List<Stretch> {
+  here = place else return []
+  link = game.current.sketch.links.min_by(link => link.distance_to(here.x, here.y)) else return []
+  if @tool == :eraser and link.distance_to(here.x, here.y) <= eraser_radius { [link] } else { [] }
+}
+
+pub fn put_down(event: PointerEvent) {
+  if @press is not none { return }
+  if event.button != 0 { return lift() }
+  here = frame.position_of(event)
+  @position = here
+  @press = Press { pointer: event.id, start: snap(here), wiped: under_eraser(here) }
+}
+
+pub fn move(event: PointerEvent) {
+  if @press is some(press) and press.pointer != event.id { return }
+  here = frame.position_of(event)
+  if @tool == :eraser { wipe(@position else here, here) }
+  @position = here
+}
+
+// A quick stroke is reported in long jumps, so this also tries the places in between.
+fn wipe(from: Position, to: Position) {
+  steps = 1 + (from.distance_to(to) / eraser_radius).to_int_clamped(0, 100)
+  for step in 1..=steps {
+    for link in under_eraser(from.toward(to, F64(step) / F64(steps))) {
+      if edit @press is some(press) and not press.wiped.has(link) { press.wiped.push(link) }
+    }
+  }
+}
+
+pub fn let_go(event: PointerEvent) {
+  finished = @press else return
+  if finished.pointer != event.id { return }
+  move(event)
+  if @cursor == finished.start {
+    click(finished.start)
+  } else {
+    if @next_line is some(line) { game.draw(line) }
+    game.erase(@doomed)
+    @anchor = none
+  }
+
+  @press = none
+}
+
+fn click(point: Point) {
+  if not @doomed.is_empty() {
+    game.erase(@doomed)
+  } else if not point.is_in_cloud() {
+    // A click outside the cloud ends a line, and mustn't use up a post as well.
+    if @anchor is none { game.listen_at(point) }
+    @anchor = none
+  } else if @tool == :pencil {
+    if @next_line is some(line) { game.draw(line) }
+    @anchor = if @anchor == point { none } else { point }
+  }
+}
+
+pub fn leave() {
+  if @press is none { @position = none }
+}
+
+// Abandons whatever was begun.
+pub fn lift() {
+  @press = none
+  @anchor = none
+}
+
+pub fn choose(chosen: Tool) {
+  lift()
+  @tool = chosen
+}

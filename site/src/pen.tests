@@ -1,0 +1,95 @@
+import test_tabs { css, open_tab }
+import ./player { click_at, drag_line, point_to, sketch }
+
+with test_tabs
+
+const sky = css("#sky")
+
+test "a drag draws one line, which stops at the edge of the cloud" {
+  tab = open_tab("/")
+  drag_line(tab, 15, 5, 20, 7)
+  expect sketch(tab) == "M640 410L680 330"
+  expect tab.count(css(".anchor")) == 0 and tab.count(css("#posts .mast")) == 0
+}
+
+test "clicks draw from point to point, until the same point is clicked again" {
+  tab = open_tab("/")
+  click_at(tab, 5, 5)
+  point_to(tab, 6, 3)
+  expect tab.attribute(css(".next-line"), "d") == "M240 410L280 490" and sketch(tab) == ""
+  for (x, y) in [(6, 3), (8, 2), (8, 2), (12, 9)] { click_at(tab, x, y) }
+  expect sketch(tab) == "M240 410L280 490M280 490L360 530"
+}
+
+test "a click outside the cloud, or Escape, ends a line without using up a post" {
+  tab = open_tab("/")
+  click_at(tab, 5, 5)
+  if each(true, false) { click_at(tab, 1, 5) } else { tab.press("escape") }
+  click_at(tab, 9, 9)
+  expect sketch(tab) == "" and tab.count(css("#posts .mast")) == 0
+}
+
+test "a click on a post's letter plays that post, and doesn't place another" {
+  tab = open_tab("/")
+  click_at(tab, 1, 0)
+  tab.press("escape")
+  tab.point_at(sky, 80.0, 580.0)
+  tab.pointer_down()
+  tab.pointer_up()
+  expect tab.count(css("#posts .mast")) == 1 and tab.count(css(".ring")) == 1
+}
+
+test "a drag that starts outside the cloud, or is given up, does nothing" {
+  tab = open_tab("/")
+  drag_line(tab, 1, 5, 8, 8)
+  point_to(tab, 5, 5)
+  tab.pointer_down()
+  point_to(tab, 8, 9)
+  tab.press("escape")
+  tab.pointer_up()
+  expect sketch(tab) == "" and tab.count(css("#posts .mast")) == 0
+}
+
+test "an interrupted touch draws nothing, and a second finger is ignored" {
+  tab = open_tab("/")
+  tab.finger_down(sky, 240.0, 410.0)
+  tab.finger_move(sky, 400.0, 210.0)
+  tab.cancel_touch()
+  expect sketch(tab) == ""
+
+  tab.finger_down(sky, 240.0, 410.0)
+  tab.finger_down(sky, 80.0, 410.0, finger: 2)
+  tab.finger_move(sky, 280.0, 490.0)
+  tab.finger_up(finger: 2)
+  tab.finger_up()
+  expect sketch(tab) == "M240 410L280 490" and tab.count(css("#posts .mast")) == 0
+}
+
+test "the eraser takes out all that one stroke crosses, and one Undo brings it back" {
+  tab = open_tab("/")
+  for x in [6, 9, 14] { drag_line(tab, x, 3, x + 1, 7) }
+  all_three = sketch(tab)
+  tab.click("Erase")
+  drag_line(tab, 4, 5, 12, 5)
+  expect sketch(tab) == "M600 490L640 330"
+  click_at(tab, 14, 3)
+  expect sketch(tab) == ""
+  tab.click("Undo")
+  tab.click("Undo")
+  expect sketch(tab) == all_three
+}
+
+test "Undo and Redo step through lines and Clear, and skip a line that added nothing" {
+  tab = open_tab("/")
+  expect tab.is_disabled("Undo") and tab.is_disabled("Redo") and tab.is_disabled("Clear the sketch")
+  drag_line(tab, 5, 5, 6, 3)
+  drag_line(tab, 6, 3, 5, 5)
+  tab.click("Clear the sketch")
+  expect sketch(tab) == ""
+  tab.press("ctrl+z")
+  expect sketch(tab) == "M240 410L280 490"
+  tab.click("Undo")
+  expect sketch(tab) == "" and tab.is_disabled("Undo")
+  tab.click("Redo")
+  expect sketch(tab) == "M240 410L280 490"
+}
