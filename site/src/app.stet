@@ -33,7 +33,9 @@ view Page() {
     <main>
       <div class="board"><Sky/><Toolbar/></div>
       <div class="panel">
-        for i, post in game.current.posts key i { <TraceCard post={post} index={i}/> }
+        for i, post in game.current.posts key i {
+          <TraceCard post={post} own={game.own_traces[i]} index={i}/>
+        }
       </div>
     </main>
     <Tooltips/>

@@ -6,10 +6,13 @@ import ./playback { Recording }
 import ./round { Round }
 import ./storm { Storm }
 import ./stretch { Stretch }
-import ./thunder { Clap }
+import ./thunder { Clap, hear }
 
 pub var current = Round(Storm { level: :spark, number: 1 })
 pub var history = undo.History<Figure>.new()
+
+// What each post would hear if the sketch were the bolt.
+pub live own_traces = @current.posts.map(post => hear(@current.sketch, post.place))
 
 // Places a post if there's room for one, and plays what the post at that place hears.
 pub fn listen_at(place: Point) {
@@ -19,8 +22,8 @@ pub fn listen_at(place: Point) {
 
 fn play(recording: Recording) {
   match recording {
-    :strike(index) =>
-      playback.play(recording, @current.posts[index].trace, @current.posts[index].place)
+    :strike(i) => playback.play(recording, @current.posts[i].trace, @current.posts[i].place)
+    :sketch(i) => playback.play(recording, @own_traces[i], @current.posts[i].place)
   }
 }
 
@@ -36,28 +39,29 @@ pub fn toggle_arc(index: Int, clap: Clap) {
 }
 
 pub fn draw(line: Stretch) {
-  var sketch = @current.sketch
-  @history.change(edit sketch, it => it.draw(line))
-  @current.set_sketch(sketch)
+  revise((edit sketch, edit steps) => steps.change(edit sketch, it => it.draw(line)))
 }
 
 pub fn erase(links: [Stretch]) {
-  var sketch = @current.sketch
-  @history.change(edit sketch, it => {
+  revise((edit sketch, edit steps) => steps.change(edit sketch, it => {
     for link in links { it.erase(link) }
-  })
-
-  @current.set_sketch(sketch)
+  }))
 }
 
 pub fn undo_change() {
-  var sketch = @current.sketch
-  @history.undo(edit sketch)
-  @current.set_sketch(sketch)
+  revise((edit sketch, edit steps) => { steps.undo(edit sketch) })
 }
 
 pub fn redo_change() {
-  var sketch = @current.sketch
-  @history.redo(edit sketch)
+  revise((edit sketch, edit steps) => { steps.redo(edit sketch) })
+}
+
+fn revise(change: fn(edit Figure, edit undo.History<Figure>)) {
+  var sketch = copy @current.sketch
+  change(edit sketch, edit @history)
+  if sketch == @current.sketch { return }
+
+  // The thunder of the old sketch would no longer match the picture.
+  if playback.recording is some(:sketch(_)) { playback.stop() }
   @current.set_sketch(sketch)
 }

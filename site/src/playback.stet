@@ -6,7 +6,7 @@ import ./thunder { Trace }
 import ./travel { ms_per_tick }
 
 // Each case holds the index of the post that's listening.
-pub type Recording = strike(Int)
+pub type Recording = strike(Int) | sketch(Int)
 
 pub var recording: Recording? = none
 

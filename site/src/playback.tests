@@ -1,7 +1,7 @@
 import test_tabs { css, open_tab, wait }
 import ./figure { Figure }
-import ./player { click_at, number }
-import ./shapes { at }
+import ./player { click_at, drag_line, number }
+import ./shapes { at, line }
 import ./storm { Storm }
 import ./thunder { hear }
 
@@ -41,9 +41,9 @@ test "only one thunder plays at a time, and its button stops it" {
   tab = open_tab("/?storm=spark-1")
   click_at(tab, 1, 0)
   click_at(tab, 19, 0)
-  expect tab.count(css(".ring")) == 1 and tab.count(css(".ring.post-1")) == 1
+  expect tab.count(css(".ring")) == 1 and tab.count(css(".post-1 .ring")) == 1
   tab.click("Strike at post A")
-  expect tab.count(css(".ring")) == 1 and tab.count(css(".ring.post-0")) == 1
+  expect tab.count(css(".ring")) == 1 and tab.count(css(".post-0 .ring")) == 1
   tab.click("Strike at post A")
   expect tab.count(css(".ring")) == 0
 }
@@ -54,5 +54,20 @@ test "muting silences the thunder, which still plays on the screen" with Speaker
   tab.click("Mute")
   expect Speaker.stop.calls.size == 1
   click_at(tab, 19, 0)
-  expect Speaker.play.calls.size == 1 and tab.count(css(".ring.post-1")) == 1
+  expect Speaker.play.calls.size == 1 and tab.count(css(".post-1 .ring")) == 1
+}
+
+test "your own thunder is the sketch's, and stops if the sketch changes"
+    with Speaker = FakeSpeaker {} {
+  tab = open_tab("/?storm=spark-1")
+  click_at(tab, 1, 0)
+  click_at(tab, 19, 6)
+  expect tab.is_disabled("Yours at post B")
+  drag_line(tab, 5, 5, 6, 3)
+  tab.click("Yours at post B")
+  expect Speaker.play.calls[2].args.samples
+    == synth.samples(hear(Figure.of([line(5, 5, 6, 3)]), at(19, 6)))
+  expect tab.attribute(css(".post-1 .sounding .core"), "d") == "M240 410L280 490"
+  tab.click("Undo")
+  expect tab.count(css(".ring")) == 0 and Speaker.stop.calls.size == 1
 }

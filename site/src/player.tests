@@ -31,3 +31,11 @@ pub fn drag_line(tab: BrowserTab, x1: Int, y1: Int, x2: Int, y2: Int) {
 
 // The sketch's SVG path, in which a grid point is at 40 + 40x across and 610 - 40y down.
 pub fn sketch(tab: BrowserTab) -> Text { tab.attribute(css(".sketch"), "d") else "" }
+
+// Draws the bolt of the storm "spark-1".
+pub fn draw_first_spark(tab: BrowserTab) {
+  drag_line(tab, 11, 11, 8, 8)
+  drag_line(tab, 8, 0, 9, 3)
+  drag_line(tab, 9, 3, 6, 0)
+  drag_line(tab, 8, 8, 9, 3)
+}

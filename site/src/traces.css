@@ -15,15 +15,22 @@ h2 {
 
 .summary { margin: 0 auto 0 0; color: var(--faint); font-size: 0.85rem }
 
+.likeness { margin-left: 6px; color: var(--ink); white-space: nowrap }
+.likeness.exact { color: #fff; font-weight: 700 }
+
 /* The pins are above the drawing, and the seconds are below it. */
 .chart { position: relative; padding-block: 16px 10px }
 .chart svg { display: block; width: 100%; height: clamp(84px, (100dvh - 420px) / 3, 180px) }
 
+path { stroke-linejoin: round; vector-effect: non-scaling-stroke }
+
+/* The strike's shadow lies under the sketch's trace, as a shape to fill. */
+.goal { fill: var(--post); opacity: 0.16 }
+.own { fill: color-mix(in srgb, var(--ink) 40%, transparent); stroke: var(--ink) }
+
 .heard {
   fill: color-mix(in srgb, var(--post) 45%, transparent);
   stroke: var(--post);
-  stroke-linejoin: round;
-  vector-effect: non-scaling-stroke;
 }
 
 .second {
@@ -63,3 +70,17 @@ h2 {
   translate: -50%;
   pointer-events: none;
 }
+
+.marker { position: absolute; inset-block: 16px 0; border-left: 1px dashed #fffb; pointer-events: none }
+
+.marker span {
+  position: absolute;
+  bottom: 0;
+  padding-inline: 5px;
+  background: var(--panel);
+  font-size: 0.72rem;
+  line-height: 1.2;
+  white-space: nowrap;
+}
+
+.marker.late span { right: 1px }

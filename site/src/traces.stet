@@ -1,24 +1,43 @@
-// The card that shows what one post heard.
+// The card that shows what one post heard, with the sketch's thunder mirrored under it.
 import icons { Icon }
 import ./chart { Span }
 import ./game
+import ./pen
 import ./playback { Recording }
 import ./posts { letter }
 import ./round { Post }
+import ./thunder { Trace }
+import ./travel
 
-pub view TraceCard(post: Post, index: Int) {
-  live span = chart.span_for(post.place)
+// The time that's being pointed at on one post's chart.
+pub data Probe { post: Int, ticks: F64 }
+
+pub var probe: Probe? = none
+
+pub view TraceCard(post: Post, own: Trace, index: Int) {
   live claps = post.trace.claps()
   live has_every_arc = post.arcs == @claps
+  live likeness = post.trace.likeness(own)
 
   <section class="trace-card post-{index}" aria-label="Post {letter(index)}">
     <header>
       <h2><span class="sr-only">"Post "</span>{letter(index)}</h2>
-      <p class="summary">{@claps.size.with_noun("clap", "claps")}</p>
+      <p class="summary">
+        {@claps.size.with_noun("clap", "claps")}
+        if not game.current.sketch.is_empty() {
+          " " <span class="likeness" class.exact={@likeness == 100}>"{@likeness}% alike"</span>
+        }
+      </p>
       <PlayButton
         recording={:strike(index)}
         label="Strike"
         aria-label="Strike at post {letter(index)}"
+      />
+      <PlayButton
+        recording={:sketch(index)}
+        label="Yours"
+        aria-label="Yours at post {letter(index)}"
+        disabled={game.current.sketch.is_empty()}
       />
       <button
         class="small ghost"
@@ -29,21 +48,54 @@ pub view TraceCard(post: Post, index: Int) {
         "All arcs"
       </button>
     </header>
-    <div class="chart">
-      <svg
-        viewBox="{@span.start} -100 {@span.size()} 200"
-        preserveAspectRatio="none"
-        aria-hidden="true"
-      >
-        <path class="heard" d={chart.outline(post.trace, @span)}/>
-      </svg>
-      for (second, ticks) in @span.seconds() key second {
-        <span class="second" style.left="{@span.percent(ticks)}%">"{second} s"</span>
-      }
-      if playback.recording == :strike(index) { <Playhead span={@span}/> }
-      <ClapButtons post={post} index={index} span={@span}/>
-    </div>
+    <Chart post={post} own={own} index={index}/>
   </section>
+}
+
+view Chart(post: Post, own: Trace, index: Int) {
+  live span = chart.span_for(post.place)
+
+  <div
+    class="chart"
+    on.pointermove={@probe = Probe { post: index, ticks: @span.ticks_at(event.x / event.width) }}
+    on.pointerleave={@probe = none}
+  >
+    <svg
+      viewBox="{@span.start} -100 {@span.size()} 200"
+      preserveAspectRatio="none"
+      aria-hidden="true"
+    >
+      <g transform="scale(1 -1)">
+        <path class="goal" d={chart.outline(post.trace, @span)}/>
+        if not game.current.sketch.is_empty() { <path class="own" d={chart.outline(own, @span)}/> }
+      </g>
+      <path class="heard" d={chart.outline(post.trace, @span)}/>
+    </svg>
+    for (second, ticks) in @span.seconds() key second {
+      <span class="second" style.left="{@span.percent(ticks)}%">"{second} s"</span>
+    }
+    if playback.recording == :strike(index) or playback.recording == :sketch(index) {
+      <Playhead span={@span}/>
+    }
+    if marked_time(post, index) is some(ticks) {
+      <span
+        class="marker"
+        class.late={@span.percent(ticks) > 70.0}
+        style.left="{@span.percent(ticks)}%"
+      >
+        <span>{chart.describe(ticks)}</span>
+      </span>
+    }
+    <ClapButtons post={post} index={index} span={@span}/>
+  </div>
+}
+
+// Pointing into the cloud marks, on every chart, when sound from that point would arrive.
+fn marked_time(post: Post, index: Int) -> F64? {
+  if @probe is some(probe) and probe.post == index { return probe.ticks }
+  point = try pen.cursor
+  if not point.is_in_cloud() { return none }
+  F64(travel.arrival_tick(travel.spot_at(point), post.place)) + 0.5
 }
 
 view ClapButtons(post: Post, index: Int, span: Span) {

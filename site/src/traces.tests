@@ -1,5 +1,5 @@
 import test_tabs { css, open_tab }
-import ./player { click_at, number, place_three_posts }
+import ./player { click_at, drag_line, draw_first_spark, number, place_three_posts, point_to }
 
 with test_tabs
 
@@ -55,4 +55,44 @@ test "the kinks light up once every post's arcs are drawn" {
 
   tab.click("All arcs of post A")
   expect tab.count(css(".post-0 .arc")) == 0 and tab.count(css(".unanimous")) == 0
+}
+
+test "the sketch's trace is mirrored under the strike's, and matches it when the sketch is right" {
+  tab = open_tab("/?storm=spark-1")
+  place_three_posts(tab)
+  expect tab.count(css(".own")) == 0 and tab.count(css(".likeness")) == 0
+
+  // From post A, this 200 m is all further off than any of the bolt. Its near end is 1,700 m, in
+  // tick 198.
+  drag_line(tab, 16, 8, 16, 10)
+  expect tab.texts(css(".post-0 .likeness")) == ["0% alike"]
+  expect (tab.attribute(css(".post-0 .own"), "d") else "").contains("L197.5 0L198.5 -6")
+
+  tab.click("Undo")
+  draw_first_spark(tab)
+  expect tab.texts(css(".likeness")) == ["100% alike", "100% alike", "100% alike"]
+  for post in [".post-0", ".post-1", ".post-2"] {
+    expect tab.attribute(css("{post} .own"), "d") == tab.attribute(css("{post} .heard"), "d")
+  }
+}
+
+test "pointing into the cloud marks that point's arrival on every chart" {
+  tab = open_tab("/?storm=spark-1")
+  place_three_posts(tab)
+  expect tab.count(css(".marker")) == 0
+
+  // It's 854 m, 1,044 m and 1,118 m from the posts.
+  point_to(tab, 9, 3)
+  expect tab.texts(css(".marker")) == ["2.49 s, 853 m", "3.04 s, 1,042 m", "3.26 s, 1,119 m"]
+}
+
+test "pointing along a chart shows that distance in the sky, until the pointer leaves" {
+  tab = open_tab("/?storm=spark-1")
+  click_at(tab, 1, 0)
+
+  // Halfway from tick 30 to tick 221 is 1,076 m.
+  tab.hover(css(".chart"))
+  expect number(tab, ".probe", "r").is_near(1076.0 * 0.4, 2.0)
+  tab.hover(css("h1"))
+  expect tab.count(css(".probe")) == 0
 }

@@ -9,3 +9,9 @@ svg {
 }
 
 .ring { fill: none; stroke: var(--post); opacity: 0.85 }
+.probe { fill: none; stroke: var(--post); stroke-width: 1.5; stroke-dasharray: 5 5 }
+
+.band { fill: none; stroke: #fff; stroke-width: 18 }
+.sounding { fill: none; stroke-linecap: round }
+.aura { stroke: var(--post); stroke-width: 20; opacity: 0.55 }
+.core { stroke: #fff; stroke-width: 8 }
