@@ -11,6 +11,14 @@
   --ink: #ffc857;
   --bolt: #f1ecff;
   --glow: #a48bff;
+  --background: var(--night);
+  --card: var(--panel);
+  --popover: var(--panel);
+  --muted: #1d2140;
+  --secondary: #262b52;
+  --accent: #262b52;
+  --border: var(--edge);
+  --muted-foreground: var(--faint);
   background: var(--night);
 }
 

@@ -2,7 +2,9 @@
 import icons { Icon }
 import widgets/shortcuts
 import widgets/tooltips { Tooltips }
+import ./coach { Coach }
 import ./commands
+import ./flash { Result }
 import ./game
 import ./playback
 import ./sky { Sky }
@@ -31,7 +33,15 @@ view Page() {
       </button>
     </header>
     <main>
-      <div class="board"><Sky/><Toolbar/></div>
+      <div class="board">
+        <Sky/>
+        if game.current.score() is some(score) {
+          <Result score={score}/>
+        } else {
+          <Toolbar/>
+          <Coach/>
+        }
+      </div>
       <div class="panel">
         for i, post in game.current.posts key i {
           <TraceCard post={post} own={game.own_traces[i]} index={i}/>

@@ -4,7 +4,7 @@ import ./game
 import ./pen
 import ./playback
 
-pub type Action = pencil | eraser | undo | redo | clear | cancel | mute
+pub type Action = pencil | eraser | undo | redo | clear | cancel | mute | flash
 
 pub const keyed: List<Command<Action>> = [
   Command { id: :pencil, label: "Draw", keys: "d" },
@@ -23,6 +23,7 @@ pub fn run(chosen: Action) {
     :undo => game.undo_change()
     :redo => game.redo_change()
     :clear => game.erase(game.current.sketch.links)
+    :flash => game.flash()
     :cancel => playback.stop()
     :mute => playback.toggle_mute()
   }

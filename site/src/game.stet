@@ -57,6 +57,7 @@ pub fn redo_change() {
 }
 
 fn revise(change: fn(edit Figure, edit undo.History<Figure>)) {
+  if @current.has_flashed { return }
   var sketch = copy @current.sketch
   change(edit sketch, edit @history)
   if sketch == @current.sketch { return }
@@ -64,4 +65,10 @@ fn revise(change: fn(edit Figure, edit undo.History<Figure>)) {
   // The thunder of the old sketch would no longer match the picture.
   if playback.recording is some(:sketch(_)) { playback.stop() }
   @current.set_sketch(sketch)
+}
+
+// As in a real storm, the thunder follows the flash.
+pub fn flash() {
+  @current.flash()
+  if not @current.posts.is_empty() { play(:strike(0)) }
 }

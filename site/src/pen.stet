@@ -21,6 +21,9 @@ pub var anchor: Point? = none
 var position: Position? = none
 var press: Press? = none
 
+// The pen is put away once the bolt has been seen.
+live tool_in_hand = if game.current.has_flashed { none } else { some(@tool) }
+
 // The grid point that's being pointed at.
 pub live cursor = @position.map(here => snap(here))
 
@@ -44,7 +47,7 @@ fn snap(here: Position) -> Point {
 fn find_next_line() -> Stretch? {
   to = try @cursor
   from = if @press is some(press) and press.start != to { press.start } else { try @anchor }
-  if @tool == :pencil and from.is_in_cloud() and to.is_in_cloud() {
+  if @tool_in_hand == :pencil and from.is_in_cloud() and to.is_in_cloud() {
     stretch.between(from, to)
   } else {
     none
@@ -54,7 +57,7 @@ fn find_next_line() -> Stretch? {
 fn under_eraser(place: Position?) -> List<Stretch> {
   here = place else return []
   link = game.current.sketch.links.min_by(link => link.distance_to(here.x, here.y)) else return []
-  if @tool == :eraser and link.distance_to(here.x, here.y) <= eraser_radius { [link] } else { [] }
+  if @tool_in_hand == :eraser and link.distance_to(here.x, here.y) <= eraser_radius { [link] } else { [] }
 }
 
 pub fn put_down(event: PointerEvent) {
@@ -68,7 +71,7 @@ pub fn put_down(event: PointerEvent) {
 pub fn move(event: PointerEvent) {
   if @press is some(press) and press.pointer != event.id { return }
   here = frame.position_of(event)
-  if @tool == :eraser { wipe(@position else here, here) }
+  if @tool_in_hand == :eraser { wipe(@position else here, here) }
   @position = here
 }
 
@@ -104,7 +107,7 @@ fn click(point: Point) {
     // A click outside the cloud ends a line, and mustn't use up a post as well.
     if @anchor is none { game.listen_at(point) }
     @anchor = none
-  } else if @tool == :pencil {
+  } else if @tool_in_hand == :pencil {
     if @next_line is some(line) { game.draw(line) }
     @anchor = if @anchor == point { none } else { point }
   }

@@ -18,3 +18,5 @@
 .post-points { stroke: #b4bcf0; stroke-width: 2.6; stroke-linecap: round; opacity: 0.3 }
 .scale path { fill: none; stroke: var(--faint) }
 .scale text { fill: var(--faint); font-size: 14px }
+.clue { text-anchor: end }
+.faded { opacity: 0.4 }

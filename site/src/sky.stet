@@ -1,12 +1,14 @@
 // The picture that the game is played on.
 import ./arcs { Arcs }
 import ./drawing { PenPreview, Sketch }
+import ./flash { Lightning }
 import ./frame
 import ./game
 import ./grid
 import ./pen
 import ./posts { Mast }
 import ./scenery { Scenery }
+import ./storm { Level }
 import ./wavefront { Wavefront }
 
 pub view Sky() {
@@ -25,13 +27,14 @@ pub view Sky() {
       on.contextmenu.prevent={pen.lift()}
     >
       <Grid/>
-      <Arcs/>
+      <g class.faded={game.current.has_flashed}><Arcs/></g>
       <Sketch/>
       <g id="posts">
         for i, post in game.current.posts key i { <Mast place={post.place} index={i}/> }
       </g>
       <PenPreview/>
     </svg>
+    if game.current.revealed_bolt() is some(bolt) { <Lightning bolt={bolt}/> }
     <Wavefront/>
   </div>
 }
@@ -47,5 +50,11 @@ view Grid() {
   <g class="scale">
     <path d="M{frame.x(4)} 630 v6 H{frame.x(5)} v-6"/>
     <text x={frame.x(5) + 10.0} y="639">"{grid.meters_per_cell} m"</text>
+    <text class="clue" x={frame.x(grid.cloud_right)} y="639">{clue(game.current.storm.level)}</text>
   </g>
+}
+
+fn clue(level: Level) -> Text {
+  forks = level.branches.size.with_noun("fork", "forks")
+  "{level.stretch_count()} stretches and {forks}, from top to ground"
 }

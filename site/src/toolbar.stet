@@ -41,5 +41,8 @@ pub view Toolbar() {
     >
       <Icon name={icons.trash}/>
     </button>
+    <button class="primary flash" disabled={game.current.sketch.is_empty()} on.click={run(:flash)}>
+      <Icon name={icons.zap}/>"See the flash"
+    </button>
   </div>
 }

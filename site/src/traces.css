@@ -20,7 +20,7 @@ h2 {
 
 /* The pins are above the drawing, and the seconds are below it. */
 .chart { position: relative; padding-block: 16px 10px }
-.chart svg { display: block; width: 100%; height: clamp(84px, (100dvh - 420px) / 3, 180px) }
+.chart svg { display: block; width: 100%; height: clamp(84px, (100dvh - 340px) / 3, 180px) }
 
 path { stroke-linejoin: round; vector-effect: non-scaling-stroke }
 
@@ -83,4 +83,5 @@ path { stroke-linejoin: round; vector-effect: non-scaling-stroke }
   white-space: nowrap;
 }
 
+.chart:has(.marker) .second { color: transparent }
 .marker.late span { right: 1px }

@@ -13,7 +13,10 @@ pub view Wavefront() {
   <svg viewBox="0 0 {frame.width} {frame.height}" aria-hidden="true">
     for i, post in game.current.posts key i {
       <g class="post-{i}">
-        if playback.recording == :strike(i) { <Ring post={post.place} trace={post.trace}/> }
+        if playback.recording == :strike(i) {
+          <Ring post={post.place} trace={post.trace}/>
+          if game.current.revealed_bolt() is some(bolt) { <Sounding figure={bolt} post={post.place}/> }
+        }
         if playback.recording == :sketch(i) {
           <Ring post={post.place} trace={game.own_traces[i]}/>
           <Sounding figure={game.current.sketch} post={post.place}/>
