@@ -1,6 +1,8 @@
 // The Shape of Thunder: redraw a hidden lightning bolt from what a few listening posts hear.
 import icons { Icon }
+import widgets/dialog { ConfirmDialog }
 import widgets/shortcuts
+import widgets/toasts { ToastList }
 import widgets/tooltips { Tooltips }
 import ./coach { Coach }
 import ./commands
@@ -9,6 +11,7 @@ import ./game
 import ./playback
 import ./sky { Sky }
 import ./speaker { Speaker, WebAudio }
+import ./storms { LevelPicker, StormButtons, WhatNext }
 import ./toolbar { Toolbar }
 import ./traces { TraceCard }
 
@@ -23,6 +26,8 @@ view Page() {
   >
     <header>
       <h1>"The Shape of " <em>"Thunder"</em></h1>
+      <LevelPicker/>
+      <StormButtons/>
       <button
         class="ghost icon"
         aria-label="Mute"
@@ -36,7 +41,7 @@ view Page() {
       <div class="board">
         <Sky/>
         if game.current.score() is some(score) {
-          <Result score={score}/>
+          <Result score={score}><WhatNext points={score.points()}/></Result>
         } else {
           <Toolbar/>
           <Coach/>
@@ -48,6 +53,8 @@ view Page() {
         }
       </div>
     </main>
+    <ConfirmDialog/>
+    <ToastList/>
     <Tooltips/>
   </div>
 }

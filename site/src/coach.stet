@@ -2,13 +2,13 @@
 import ./game
 import ./round
 
-table Step | title: Str | advice: Str {
+table Step   | title: Str                                       | advice: Str {
   first_post | "Lightning has struck, somewhere in this cloud." | "Pick a spot beside or above it for a listening post. A post stays where it's put."
-  more_posts | "Hear the same strike from another side." | "Place your next post well away from the others, so that their arcs cross sharply."
-  arcs | "Select the claps." | "Each dot over a trace is a clap, and draws an arc at its distance. Every kink, fork and tip is on an arc from every post."
-  sketch | "Sketch where the arcs agree." | "A point glows when all the posts have an arc through it. Drag from one point to another to draw a stretch."
-  compare | "Listen to your own thunder." | "It's the gold trace. Change your sketch until that fills the strike's shadow at every post, and then see the flash."
-  matched | "Your thunder is the strike's." | "Every post hears your sketch just as it heard the bolt. See the flash."
+  more_posts | "Hear the same strike from another side."        | "Place your next post well away from the others, so that their arcs cross sharply."
+  arcs       | "Select the claps."                              | "Each dot over a trace is a clap, and draws an arc at its distance. Every kink, fork and tip is on an arc from every post."
+  sketch     | "Sketch where the arcs agree."                   | "A point glows when all the posts have an arc through it. Drag from one point to another to draw a stretch."
+  compare    | "Listen to your own thunder."                    | "It's the gold trace. Change your sketch until that fills the strike's shadow at every post, and then see the flash."
+  matched    | "Your thunder is the strike's."                  | "Every post hears your sketch just as it heard the bolt. See the flash."
 }
 
 live step = next_step()

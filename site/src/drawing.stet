@@ -6,7 +6,11 @@ import ./pen
 import ./posts { Mast }
 
 pub view Sketch() {
-  <path class="sketch" class.broad={game.current.has_flashed} d={frame.path(game.current.sketch.links)}/>
+  <path
+    class="sketch"
+    class.broad={game.current.has_flashed}
+    d={frame.path(game.current.sketch.links)}
+  />
   <path class="sketch-kinks" d={frame.dots(game.current.sketch.kinks())}/>
 }
 

@@ -38,4 +38,4 @@ h2 { margin: 0 0 4px; font: 400 1.45rem / 1.2 var(--font-heading) }
 .sum b { font-weight: 400 }
 .found { color: var(--bolt) }
 .on-target { color: var(--ink) }
-.next { display: flex; flex-wrap: wrap; gap: 8px }
+.next { display: grid; gap: 8px }

@@ -50,7 +50,7 @@ table verdict(points: Int) -> Str {
   else    => "That one got away."
 }
 
-pub view Result(score: Score) {
+pub view Result(score: Score, children: view()) {
   <section class="result" aria-label="Your score">
     <p class="points"><strong>"{score.points()}"</strong> <span>"of 100"</span></p>
     <div class="detail">
@@ -62,5 +62,6 @@ pub view Result(score: Score) {
       </p>
       <p>"A near miss earns part credit, down to none at {reach_meters} m."</p>
     </div>
+    <div class="next">children()</div>
   </section>
 }

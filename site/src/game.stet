@@ -1,18 +1,37 @@
 // The round that's being played. Every change to it goes through this file.
+import router
 import extra/undo
+import ./bests
 import ./figure { Figure }
 import ./grid { Point }
 import ./playback { Recording }
 import ./round { Round }
-import ./storm { Storm }
+import ./storm { Level, Storm }
 import ./stretch { Stretch }
 import ./thunder { Clap, hear }
 
-pub var current = Round(Storm { level: :spark, number: 1 })
+pub var current = Round(storm.named(router.query("storm") else "") else random_storm(:spark))
 pub var history = undo.History<Figure>.new()
 
 // What each post would hear if the sketch were the bolt.
 pub live own_traces = @current.posts.map(post => hear(@current.sketch, post.place))
+
+// The address always names the storm, so that it can be shared.
+task name_storm_in_address {
+  restart on @current.storm
+
+  router.replace("?storm={@current.storm.name()}")
+}
+
+fn random_storm(level: Level) -> Storm {
+  Storm { level, number: 1 + Random.below(storm.last_number) }
+}
+
+pub fn start(level: Level) {
+  playback.stop()
+  @history.clear()
+  @current = Round(random_storm(level))
+}
 
 // Places a post if there's room for one, and plays what the post at that place hears.
 pub fn listen_at(place: Point) {
@@ -70,5 +89,6 @@ fn revise(change: fn(edit Figure, edit undo.History<Figure>)) {
 // As in a real storm, the thunder follows the flash.
 pub fn flash() {
   @current.flash()
+  if @current.score() is some(score) { bests.record(@current.storm.level, score.points()) }
   if not @current.posts.is_empty() { play(:strike(0)) }
 }

@@ -57,7 +57,11 @@ fn find_next_line() -> Stretch? {
 fn under_eraser(place: Position?) -> List<Stretch> {
   here = place else return []
   link = game.current.sketch.links.min_by(link => link.distance_to(here.x, here.y)) else return []
-  if @tool_in_hand == :eraser and link.distance_to(here.x, here.y) <= eraser_radius { [link] } else { [] }
+  if @tool_in_hand == :eraser and link.distance_to(here.x, here.y) <= eraser_radius {
+    [link]
+  } else {
+    []
+  }
 }
 
 pub fn put_down(event: PointerEvent) {

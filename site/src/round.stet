@@ -25,6 +25,11 @@ pub fn Round.new(storm: Storm) -> Round { Round { storm, bolt: Figure.of(storm.b
 
 pub fn Round.posts_left(self) -> Int { @storm.level.posts - @posts.size }
 
+// Whether there's work that would be lost by leaving.
+pub fn Round.is_under_way(self) -> Bool {
+  not @has_flashed and not (@posts.is_empty() and @sketch.is_empty())
+}
+
 pub fn Round.post_at(self, place: Point) -> Int? { @posts.find_where(post => post.place == place) }
 
 pub fn Round.can_place(self, place: Point) -> Bool {

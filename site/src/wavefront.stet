@@ -15,7 +15,9 @@ pub view Wavefront() {
       <g class="post-{i}">
         if playback.recording == :strike(i) {
           <Ring post={post.place} trace={post.trace}/>
-          if game.current.revealed_bolt() is some(bolt) { <Sounding figure={bolt} post={post.place}/> }
+          if game.current.revealed_bolt() is some(bolt) {
+            <Sounding figure={bolt} post={post.place}/>
+          }
         }
         if playback.recording == :sketch(i) {
           <Ring post={post.place} trace={game.own_traces[i]}/>

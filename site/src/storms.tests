@@ -1,0 +1,66 @@
+import test_tabs { css, open_tab }
+import ./player { click_at, drag_line, draw_first_spark, place_three_posts, sketch }
+
+with test_tabs
+
+const levels = css(".levels button")
+
+test "an address with no storm, or a bad one, opens a Spark" {
+  tab = open_tab(each("/", "/?storm=drizzle-3", "/?storm=squall-0"))
+  expect tab.address().starts_with("/?storm=spark-")
+  expect tab.is_visible("4 stretches and 1 fork, from top to ground")
+}
+
+test "a friend who opens the copied link hears the same strike" {
+  tab = open_tab("/")
+  tab.click("Tempest")
+  expect tab.is_visible("13 stretches and 3 forks, from top to ground")
+  tab.click("Copy a link to this storm")
+  (_, query) = (tab.copied() else "").cut('?')
+  friend = open_tab("/?{query else ""}", browser: "friend")
+  click_at(tab, 1, 0)
+  click_at(friend, 1, 0)
+  expect friend.address() == tab.address()
+  expect friend.attribute(css(".heard"), "d") == tab.attribute(css(".heard"), "d")
+}
+
+test "a Supercell allows only two posts" {
+  tab = open_tab("/?storm=supercell-7")
+  place_three_posts(tab)
+  expect tab.texts(css("#posts .mast")) == ["A", "B"]
+}
+
+test "leaving a storm that's under way asks first, and then leaves nothing of it behind" {
+  tab = open_tab("/?storm=spark-1")
+  drag_line(tab, 5, 5, 6, 3)
+  click_at(tab, 1, 0)
+  tab.click("Squall")
+  tab.click("Keep playing")
+  expect tab.address() == "/?storm=spark-1" and sketch(tab) == "M240 410L280 490"
+
+  click_at(tab, 9, 9)
+  tab.click("New storm")
+  tab.click("Leave it")
+  expect tab.address() != "/?storm=spark-1" and sketch(tab) == "" and tab.is_disabled("Undo")
+  expect tab.count(css("#posts .mast, .trace-card, .ring, .anchor")) == 0
+}
+
+test "a level's best score is kept, and a worse one doesn't replace it" {
+  tab = open_tab("/?storm=spark-1")
+  drag_line(tab, 11, 11, 8, 8)
+  tab.click("See the flash")
+  expect tab.texts(levels) == ["Spark best 30", "Squall", "Tempest", "Supercell"]
+  expect tab.texts(css(".next button")) == ["Another Spark"]
+
+  other = open_tab("/?storm=spark-1")
+  draw_first_spark(other)
+  other.click("See the flash")
+  other.click("Try a Squall")
+  expect other.address().starts_with("/?storm=squall-") and other.count(css(".bolt")) == 0
+
+  tab.click("Another Spark")
+  drag_line(tab, 4, 11, 5, 11)
+  tab.click("See the flash")
+  tab.reload()
+  expect tab.texts(levels) == ["Spark best 100", "Squall", "Tempest", "Supercell"]
+}
