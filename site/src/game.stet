@@ -1,16 +1,21 @@
 // The round that's being played. Every change to it goes through this file.
 import router
+import storage
 import extra/undo
 import ./bests
 import ./figure { Figure }
 import ./grid { Point }
 import ./playback { Recording }
+import ./progress { Progress }
 import ./round { Round }
 import ./storm { Level, Storm }
 import ./stretch { Stretch }
 import ./thunder { Clap, hear }
 
-pub var current = Round(storm.named(router.query("storm") else "") else random_storm(:spark))
+// Each tab keeps its own round, so that two storms can be open at once.
+live saved = storage.slot<Progress?>("round", none, area: :session)
+
+pub var current = opening_round()
 pub var history = undo.History<Figure>.new()
 
 // What each post would hear if the sketch were the bolt.
@@ -21,6 +26,21 @@ task name_storm_in_address {
   restart on @current.storm
 
   router.replace("?storm={@current.storm.name()}")
+}
+
+task save_round {
+  restart on @current
+
+  @saved.set(Progress.of(@current))
+}
+
+fn opening_round() -> Round {
+  chosen = storm.named(router.query("storm") else "") else random_storm(:spark)
+  if @saved.value is some(earlier) and earlier.storm == chosen {
+    earlier.resume()
+  } else {
+    Round(chosen)
+  }
 }
 
 fn random_storm(level: Level) -> Storm {

@@ -1,5 +1,6 @@
 // The grid that everything stands on. It's a slice through the sky, with y counting up from the
 // ground.
+import json { Json }
 
 pub const meters_per_cell = 100
 
@@ -16,6 +17,7 @@ pub type Row = Int where 0 <= it <= last_row
 
 pub data Point { x: Column, y: Row }
 pub Point is Ordered
+pub Point is Json
 
 // Returns none if that's off the grid.
 pub fn point_at(x: Int, y: Int) -> Point? { Point { x: try Column.of(x), y: try Row.of(y) } }

@@ -1,4 +1,5 @@
 // The thunder that's playing now, and how far it has got.
+import storage
 import ./grid { Point }
 import ./speaker { Speaker }
 import ./synth
@@ -13,7 +14,8 @@ pub var recording: Recording? = none
 // The time since the strike.
 pub var ticks = 0.0
 
-pub var is_muted = false
+live mute = storage.slot("muted", false)
+pub live is_muted = @mute.value
 
 pub action play(chosen: Recording, trace: Trace, post: Point) {
   restart if running
@@ -40,7 +42,7 @@ pub fn stop() {
 
 // A muted thunder still plays across the screen.
 pub fn toggle_mute() {
-  @is_muted = not @is_muted
+  @mute.set(not @is_muted)
   if @is_muted { Speaker.stop() }
 }
 

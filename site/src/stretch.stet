@@ -1,8 +1,10 @@
 // A straight piece of a bolt or of a sketch.
+import json { Json }
 import ./grid { Point }
 
 pub data Stretch { from: Point, to: Point } where from != to
 pub Stretch is Ordered
+pub Stretch is Json
 
 // Returns none if the two points are the same.
 pub fn between(from: Point, to: Point) -> Stretch? {

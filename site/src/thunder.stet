@@ -1,5 +1,6 @@
 // What a post hears. Every meter of a figure makes the same noise at the same instant, and each
 // noise takes its own time to arrive. Claps and rumbles are just how those arrivals bunch up.
+import json { Json }
 import ./figure { Figure }
 import ./grid { Point }
 import ./travel { Tick, arrival_tick, spot_at, spots_along, tick_count }
@@ -18,6 +19,7 @@ pub data Trace { levels: List<Int> } where levels.size == tick_count
 
 // A burst of loud ticks, from `first` to `last` inclusive.
 pub data Clap { first: Tick, last: Tick }
+pub Clap is Json
 
 pub fn hear(figure: Figure, post: Point) -> Trace {
   claim every kink in figure.kinks() { result.is_loud(arrival_tick(spot_at(kink), post)) }

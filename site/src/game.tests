@@ -1,0 +1,46 @@
+import test_tabs { css, open_blank_tab, open_tab }
+import ./player { click_at, drag_line, sketch }
+
+with test_tabs
+
+test "a reload keeps the posts, the arcs, the sketch and the flash" {
+  tab = open_tab("/?storm=spark-1")
+  click_at(tab, 1, 0)
+  tab.click("Post A's clap at 2.04 s, 699 m")
+  drag_line(tab, 11, 11, 8, 8)
+  drawn = sketch(tab)
+  tab.reload()
+  expect tab.attribute("Post A's clap at 2.04 s, 699 m", "aria-pressed") == "true"
+  expect tab.count(css(".arc")) == 1 and sketch(tab) == drawn and tab.count(css(".bolt")) == 0
+
+  tab.click("See the flash")
+  tab.reload()
+  expect tab.texts(css(".points strong")) == ["30"]
+}
+
+test "a link to another storm starts afresh, and two tabs keep their own rounds" {
+  tab = open_tab("/?storm=spark-1")
+  other = open_tab("/?storm=spark-1")
+  drag_line(tab, 5, 5, 6, 3)
+  drag_line(other, 5, 5, 5, 6)
+  tab.reload()
+  expect sketch(tab) == "M240 410L280 490"
+  tab.visit("/?storm=squall-2")
+  expect sketch(tab) == "" and tab.is_visible("8 stretches and 2 forks, from top to ground")
+}
+
+test "the page opens even if what was saved is damaged" {
+  tab = open_blank_tab()
+  tab.store(:session, "round", `{"storm": 7}`)
+  tab.store(:local, "bests", `[{"level": "spark", "points": 900}]`)
+  tab.visit("/?storm=spark-1")
+  expect tab.texts(css(".levels button")) == ["Spark", "Squall", "Tempest", "Supercell"]
+  expect tab.is_visible("4 stretches and 1 fork, from top to ground")
+}
+
+test "a muted page stays muted" {
+  tab = open_tab("/")
+  tab.press("m")
+  tab.reload()
+  expect tab.attribute("Mute", "aria-pressed") == "true"
+}
