@@ -8,6 +8,8 @@ import ./coach { Coach }
 import ./commands
 import ./flash { Result }
 import ./game
+import ./help { Help }
+import ./lessons { Lessons }
 import ./playback
 import ./sky { Sky }
 import ./speaker { Speaker, WebAudio }
@@ -36,6 +38,7 @@ view Page() {
       >
         <Icon name={if playback.is_muted { icons.volume_x } else { icons.volume_2 }}/>
       </button>
+      <Help/>
     </header>
     <main>
       <div class="board">
@@ -48,6 +51,7 @@ view Page() {
         }
       </div>
       <div class="panel">
+        if game.current.posts.is_empty() { <Lessons/> }
         for i, post in game.current.posts key i {
           <TraceCard post={post} own={game.own_traces[i]} index={i}/>
         }

@@ -5,7 +5,7 @@ import extra/undo
 import ./bests
 import ./figure { Figure }
 import ./grid { Point }
-import ./playback { Recording }
+import ./playback
 import ./progress { Progress }
 import ./round { Round }
 import ./storm { Level, Storm }
@@ -56,18 +56,11 @@ pub fn start(level: Level) {
 // Places a post if there's room for one, and plays what the post at that place hears.
 pub fn listen_at(place: Point) {
   _ = @current.place_post(place)
-  if @current.post_at(place) is some(index) { play(:strike(index)) }
+  if @current.post_at(place) is some(index) { play_strike(index) }
 }
 
-fn play(recording: Recording) {
-  match recording {
-    :strike(i) => playback.play(recording, @current.posts[i].trace, @current.posts[i].place)
-    :sketch(i) => playback.play(recording, @own_traces[i], @current.posts[i].place)
-  }
-}
-
-pub fn play_or_stop(recording: Recording) {
-  if playback.recording == recording { playback.stop() } else { play(recording) }
+fn play_strike(index: Int) {
+  playback.play(:strike(index), @current.posts[index].trace, @current.posts[index].place)
 }
 
 pub fn set_arcs(index: Int, claps: [Clap]) { @current.set_arcs(index, claps) }
@@ -110,5 +103,5 @@ fn revise(change: fn(edit Figure, edit undo.History<Figure>)) {
 pub fn flash() {
   @current.flash()
   if @current.score() is some(score) { bests.record(@current.storm.level, score.points()) }
-  if not @current.posts.is_empty() { play(:strike(0)) }
+  if not @current.posts.is_empty() { play_strike(0) }
 }

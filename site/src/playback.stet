@@ -6,8 +6,7 @@ import ./synth
 import ./thunder { Trace }
 import ./travel { ms_per_tick }
 
-// Each case holds the index of the post that's listening.
-pub type Recording = strike(Int) | sketch(Int)
+pub type Recording = strike(post: Int) | sketch(post: Int) | lesson(Int)
 
 pub var recording: Recording? = none
 

@@ -20,3 +20,6 @@
 .scale text { fill: var(--faint); font-size: 14px }
 .clue { text-anchor: end }
 .faded { opacity: 0.4 }
+
+.invitation { fill: #56d4f5; font-size: 18px; text-anchor: middle }
+.pulse { fill: none; stroke: #56d4f5; stroke-width: 2 }

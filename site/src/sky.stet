@@ -27,6 +27,7 @@ pub view Sky() {
       on.contextmenu.prevent={pen.lift()}
     >
       <Grid/>
+      if game.current.posts.is_empty() and not game.current.has_flashed { <Invitation/> }
       <g class.faded={game.current.has_flashed}><Arcs/></g>
       <Sketch/>
       <g id="posts">
@@ -37,6 +38,16 @@ pub view Sky() {
     if game.current.revealed_bolt() is some(bolt) { <Lightning bolt={bolt}/> }
     <Wavefront/>
   </div>
+}
+
+// Shows a newcomer one good place to begin.
+view Invitation() {
+  <g class="invitation" transform={frame.move_to(grid.Point { x: 1, y: 4 })}>
+    <circle r="7"/>
+    <circle class="pulse" r="16"/>
+    <text y="-46">"Place a"</text>
+    <text y="-26">"post here"</text>
+  </g>
 }
 
 view Grid() {

@@ -1,9 +1,9 @@
 // The card that shows what one post heard, with the sketch's thunder mirrored under it.
-import icons { Icon }
 import ./chart { Span }
 import ./game
 import ./pen
-import ./playback { Recording }
+import ./play_button { PlayButton }
+import ./playback
 import ./posts { letter }
 import ./round { Post }
 import ./thunder { Trace }
@@ -30,17 +30,23 @@ pub view TraceCard(post: Post, own: Trace, index: Int) {
       </p>
       <PlayButton
         recording={:strike(index)}
-        label="Strike"
+        trace={post.trace}
+        post={post.place}
         aria-label="Strike at post {letter(index)}"
-      />
+      >
+        "Strike"
+      </PlayButton>
       <PlayButton
         recording={:sketch(index)}
-        label="Yours"
+        trace={own}
+        post={post.place}
         aria-label="Yours at post {letter(index)}"
         disabled={game.current.sketch.is_empty()}
-      />
+      >
+        "Yours"
+      </PlayButton>
       <button
-        class="small ghost"
+        class="small"
         aria-label="All arcs of post {letter(index)}"
         aria-pressed={@has_every_arc}
         on.click={game.set_arcs(index, if @has_every_arc { [] } else { @claps })}
@@ -115,19 +121,6 @@ view ClapButtons(post: Post, index: Int, span: Span) {
       ></span>
     </button>
   }
-}
-
-view PlayButton(recording: Recording, label: Str, ...button) {
-  live is_playing = playback.recording == recording
-
-  <button
-    class="small ghost"
-    aria-pressed={@is_playing}
-    on.click={game.play_or_stop(recording)}
-    ...
-  >
-    <Icon name={if @is_playing { icons.square } else { icons.play }}/>{label}
-  </button>
 }
 
 // It waits at the left while the sound is still crossing the open air.

@@ -1,5 +1,5 @@
 /* Sound doesn't go below the ground. */
-svg {
+.wavefront {
   position: absolute;
   inset: 0;
   width: 100%;

@@ -10,7 +10,7 @@ import ./traces
 
 // This changes on every frame, so it's a picture of its own, and the rest needn't be repainted.
 pub view Wavefront() {
-  <svg viewBox="0 0 {frame.width} {frame.height}" aria-hidden="true">
+  <svg class="wavefront" viewBox="0 0 {frame.width} {frame.height}" aria-hidden="true">
     for i, post in game.current.posts key i {
       <g class="post-{i}">
         if playback.recording == :strike(i) {
@@ -36,7 +36,7 @@ pub view Wavefront() {
 }
 
 // The ring swells with the sound that's arriving.
-view Ring(post: Point, trace: Trace) {
+pub view Ring(post: Point, trace: Trace) {
   live level = trace.levels.get(playback.ticks.to_int_clamped()) else 0
 
   <circle
@@ -48,7 +48,7 @@ view Ring(post: Point, trace: Trace) {
 }
 
 // Lights up the parts of a figure that the ring is passing.
-view Sounding(figure: Figure, post: Point) {
+pub view Sounding(figure: Figure, post: Point) {
   <mask
     id="on-ring"
     maskUnits="userSpaceOnUse"
