@@ -24,6 +24,7 @@
   align-items: center;
   gap: 12px 20px;
   padding: 14px 18px;
+  outline: none;
   border: 1px solid #4a3f8c;
   border-radius: 14px;
   background: linear-gradient(100deg, #272052, var(--panel) 70%);

@@ -51,7 +51,7 @@ table verdict(points: Int) -> Str {
 }
 
 pub view Result(score: Score, children: view()) {
-  <section class="result" aria-label="Your score">
+  <section class="result" aria-label="Your score" tabindex="-1" autofocus>
     <p class="points"><strong>"{score.points()}"</strong> <span>"of 100"</span></p>
     <div class="detail">
       <h2>{verdict(score.points())}</h2>

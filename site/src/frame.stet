@@ -45,8 +45,9 @@ pub fn Position.toward(self, other: Position, fraction: F64) -> Position {
   Position { x: @x + (other.x - @x) * fraction, y: @y + (other.y - @y) * fraction }
 }
 
+// This stops short of the grid point above the post, so that can still be chosen.
 pub fn Position.is_on_letter_of(self, post: Point) -> Bool {
-  @distance_to(Position { x: F64(post.x), y: F64(post.y) + 0.7 }) < 0.5
+  (@x - F64(post.x)).abs() < 0.5 and 0.0 < @y - F64(post.y) < 0.97
 }
 
 pub fn Position.nearest(self, points: [Point]) -> Point {

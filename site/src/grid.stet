@@ -39,3 +39,6 @@ pub const cloud_points: List<Point> = all_points.filter(point => point.is_in_clo
 // The points where a line or a post may go.
 pub const usable_points: List<Point> =
   all_points.filter(point => point.is_in_cloud() or point.is_clear_of_cloud())
+
+// A good place for a newcomer to begin.
+pub const first_post_place = Point { x: 1, y: 4 }

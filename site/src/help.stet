@@ -48,5 +48,6 @@ view Instructions() {
     <li><b>"Listen to your thunder,"</b> " and compare its trace with the strike's."</li>
     <li><b>"See the flash."</b> " The closer your sketch is to the bolt, the more it scores."</li>
   </ol>
+  <p>"In the sky, the arrow keys move the cursor, and Enter clicks."</p>
   <shortcuts.Sheet commands={commands.keyed}/>
 }

@@ -117,6 +117,35 @@ fn click(point: Point) {
   }
 }
 
+// The arrow keys move the cursor, and Enter or Space clicks.
+pub fn press_key(event: KeyEvent) {
+  match event.key {
+    "ArrowLeft" => step(-1, 0)
+    "ArrowRight" => step(1, 0)
+    "ArrowUp" => step(0, 1)
+    "ArrowDown" => step(0, -1)
+    "Enter" | " " => if @cursor is some(point) and not event.repeat { click(point) }
+    else => return
+  }
+
+  event.prevent_default()
+}
+
+// Moves to the next usable point in a direction, which may be across the gap around the cloud.
+fn step(across: Int, up: Int) {
+  var point = @cursor else {
+    @position = Position.of(grid.first_post_place)
+    return
+  }
+
+  loop {
+    point = grid.point_at(point.x + across, point.y + up) else return
+    if grid.usable_points.has(point) { break }
+  }
+
+  @position = Position.of(point)
+}
+
 pub fn leave() {
   if @press is none { @position = none }
 }

@@ -1,4 +1,4 @@
-import test_tabs { css, open_tab }
+import test_tabs { BrowserTab, css, open_tab }
 import ./player { click_at, drag_line, point_to, sketch }
 
 with test_tabs
@@ -92,4 +92,33 @@ test "Undo and Redo step through lines and Clear, and skip a line that added not
   expect sketch(tab) == "" and tab.is_disabled("Undo")
   tab.click("Redo")
   expect sketch(tab) == "M240 410L280 490"
+}
+
+fn press_all(tab: BrowserTab, keys: Str) {
+  for key in keys.split(' ') { tab.press(key) }
+}
+
+test "the keyboard can place a post, draw, erase and see the flash" {
+  tab = open_tab("/")
+  tab.focus(sky)
+  press_all(tab, "enter left left left enter")
+  expect tab.attribute(css("#posts .mast"), "transform") == "translate(40 450)"
+
+  // The third step to the right skips the column that's too near the cloud.
+  press_all(tab, "up right right right")
+  expect tab.texts(css("#whereabouts")) == ["Column 4, row 5, on the arcs of 0 posts"]
+  press_all(tab, "enter right up up space right enter enter")
+  expect sketch(tab) == "M200 410L240 330M240 330L280 330"
+  press_all(tab, "e enter")
+  expect sketch(tab) == "M200 410L240 330"
+
+  tab.press_in("See the flash", "enter")
+  expect tab.is_focused(css(".result"))
+}
+
+test "the cursor can step up past a post" {
+  tab = open_tab("/")
+  tab.focus(sky)
+  press_all(tab, "up enter up")
+  expect tab.texts(css("#whereabouts")) == ["Column 1, row 5, outside the cloud"]
 }

@@ -95,9 +95,13 @@ pub data Crossing { key point: Point, posts: Int }
 pub fn crossings(posts: [Post]) -> List<Crossing> {
   var found = List<Crossing>()
   for point in grid.cloud_points {
-    count = posts.count(post => post.arcs.any(clap => clap.could_be_from(point, post.place)))
+    count = posts_agreeing_on(point, posts)
     if count >= 2 { found.push(Crossing { point, posts: count }) }
   }
 
   found
+}
+
+pub fn posts_agreeing_on(point: Point, posts: [Post]) -> Int {
+  posts.count(post => post.arcs.any(clap => clap.could_be_from(point, post.place)))
 }

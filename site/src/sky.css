@@ -23,3 +23,5 @@
 
 .invitation { fill: #56d4f5; font-size: 18px; text-anchor: middle }
 .pulse { fill: none; stroke: #56d4f5; stroke-width: 2 }
+
+#sky:focus-visible { border-radius: 14px; outline-offset: -2px }

@@ -4,12 +4,23 @@ import ./drawing { PenPreview, Sketch }
 import ./flash { Lightning }
 import ./frame
 import ./game
-import ./grid
+import ./grid { Point }
 import ./pen
 import ./posts { Mast }
+import ./round
 import ./scenery { Scenery }
 import ./storm { Level }
 import ./wavefront { Wavefront }
+
+// What a screen reader says as the cursor moves.
+live whereabouts = pen.cursor.map(point => describe(point)) else ""
+
+fn describe(point: Point) -> Text {
+  place = "Column {point.x}, row {point.y}"
+  if not point.is_in_cloud() { return "{place}, outside the cloud" }
+  arcs = round.posts_agreeing_on(point, game.current.posts)
+  "{place}, on the arcs of {arcs.with_noun("post", "posts")}"
+}
 
 pub view Sky() {
   <div class="stage">
@@ -18,7 +29,9 @@ pub view Sky() {
       id="sky"
       viewBox="0 0 {frame.width} {frame.height}"
       role="application"
-      aria-label="The sky"
+      aria-label="The sky. The arrow keys move the cursor, and Enter places a post or draws."
+      tabindex="0"
+      on.keydown={pen.press_key(event)}
       on.pointerdown={pen.put_down(event)}
       on.pointermove={pen.move(event)}
       on.pointerup={pen.let_go(event)}
@@ -37,12 +50,12 @@ pub view Sky() {
     </svg>
     if game.current.revealed_bolt() is some(bolt) { <Lightning bolt={bolt}/> }
     <Wavefront/>
+    <p id="whereabouts" class="sr-only" aria-live="polite">{@whereabouts}</p>
   </div>
 }
 
-// Shows a newcomer one good place to begin.
 view Invitation() {
-  <g class="invitation" transform={frame.move_to(grid.Point { x: 1, y: 4 })}>
+  <g class="invitation" transform={frame.move_to(grid.first_post_place)}>
     <circle r="7"/>
     <circle class="pulse" r="16"/>
     <text y="-46">"Place a"</text>
