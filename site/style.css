@@ -11,15 +11,19 @@
   --ink: #ffc857;
   --bolt: #f1ecff;
   --glow: #a48bff;
+  background: var(--night);
+}
+
+/* It's always night here, and the look's buttons and dialogs take their colors from the sky. */
+.page {
   --background: var(--night);
   --card: var(--panel);
   --popover: var(--panel);
   --muted: #1d2140;
   --secondary: #262b52;
-  --accent: #262b52;
+  --accent: #313869;
   --border: var(--edge);
   --muted-foreground: var(--faint);
-  background: var(--night);
 }
 
 body { background: none }

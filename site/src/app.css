@@ -1,20 +1,26 @@
-.page { max-width: 1640px; margin-inline: auto; padding: 0 20px 20px; background: none }
+.page { max-width: 1640px; margin-inline: auto; padding: 0 20px 12px; background: none }
 
-header { display: flex; flex-wrap: wrap; align-items: center; gap: 8px 12px; padding-block: 12px }
+header { display: flex; flex-wrap: wrap; align-items: center; gap: 8px 4px; padding-block: 10px }
 h1 { margin: 0 auto 0 0; font-size: 1.75rem; font-weight: 400; letter-spacing: 0 }
 h1 em { color: var(--ink) }
 
 /* The sky is as large as the window's height allows, and the traces get the rest of the width. */
 main {
   display: grid;
-  grid-template-columns: clamp(480px, (100dvh - 210px) * 4 / 3, 60%) minmax(0, 1fr);
+  grid-template-columns: clamp(420px, (100dvh - 176px) * 4 / 3, 60%) minmax(0, 1fr);
   align-items: start;
-  gap: 16px;
+  gap: 10px 16px;
 }
 
 .board, .panel { display: grid; grid-template-columns: minmax(0, 1fr); gap: 10px }
 
-@media (width < 920px) {
+@media (width < 800px), (orientation: portrait) {
   .page { padding-inline: 10px }
   main { grid-template-columns: minmax(0, 1fr) }
+  .board { display: contents }
+}
+
+@media (width < 640px) {
+  header { column-gap: 0 }
+  h1 { font-size: 1.2rem }
 }

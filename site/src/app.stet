@@ -41,13 +41,13 @@ view Page() {
       <Help/>
     </header>
     <main>
+      <Coach/>
       <div class="board">
         <Sky/>
         if game.current.score() is some(score) {
           <Result score={score}><WhatNext points={score.points()}/></Result>
         } else {
           <Toolbar/>
-          <Coach/>
         }
       </div>
       <div class="panel">

@@ -1,6 +1,6 @@
 .lightning { position: absolute; inset: 0; width: 100%; pointer-events: none; will-change: transform }
 .lightning path { fill: none; stroke-linecap: round }
-.glow { stroke: var(--glow); stroke-width: 22 }
+.glow { stroke: var(--glow); stroke-width: 22; opacity: 0.8 }
 .crackle { stroke: #d9ccff; stroke-width: 1; opacity: 0.8 }
 .bolt { stroke: #fff; stroke-width: 3.2 }
 
@@ -40,3 +40,7 @@ h2 { margin: 0 0 4px; font: 400 1.45rem / 1.2 var(--font-heading) }
 .found { color: var(--bolt) }
 .on-target { color: var(--ink) }
 .next { display: grid; gap: 8px }
+
+@media (width < 640px) {
+  .next { flex: 1 1 100%; grid-auto-flow: column }
+}

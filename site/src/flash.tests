@@ -19,7 +19,7 @@ test "a whole round is coached from the first post to a perfect score" {
   expect tab.texts(coach) == ["Your thunder is the strike's."] and tab.count(css(".bolt")) == 0
 
   tab.click("See the flash")
-  expect tab.attribute(css(".bolt"), "d") == sketch(tab)
+  expect tab.texts(coach) == ["There it is."] and tab.attribute(css(".bolt"), "d") == sketch(tab)
   expect tab.texts(css(".points strong")) == ["100"] and tab.is_visible("That's the very bolt.")
   expect tab.attribute(css(".post-0 .sounding .core"), "d") == sketch(tab)
 }

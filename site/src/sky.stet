@@ -58,7 +58,7 @@ view Invitation() {
   <g class="invitation" transform={frame.move_to(grid.first_post_place)}>
     <circle r="7"/>
     <circle class="pulse" r="16"/>
-    <text y="-46">"Place a"</text>
+    <text y="-52">"Place a"</text>
     <text y="-26">"post here"</text>
   </g>
 }
@@ -72,9 +72,9 @@ view Grid() {
     />
   }
   <g class="scale">
-    <path d="M{frame.x(4)} 630 v6 H{frame.x(5)} v-6"/>
-    <text x={frame.x(5) + 10.0} y="639">"{grid.meters_per_cell} m"</text>
-    <text class="clue" x={frame.x(grid.cloud_right)} y="639">{clue(game.current.storm.level)}</text>
+    <path d="M{frame.x(0)} 633 v6 H{frame.x(1)} v-6"/>
+    <text x={frame.x(1) + 10.0} y="642">"{grid.meters_per_cell} m"</text>
+    <text class="clue" x={frame.x(grid.last_column)} y="642">{clue(game.current.storm.level)}</text>
   </g>
 }
 

@@ -8,10 +8,10 @@ pub view Toolbar() {
   <div class="toolbar">
     <div class="segmented" role="group" aria-label="Tool">
       <button aria-pressed={pen.tool == :pencil} on.click={run(:pencil)}>
-        <Icon name={icons.pencil}/>"Draw"
+        <Icon name={icons.pencil}/><span>"Draw"</span>
       </button>
       <button aria-pressed={pen.tool == :eraser} on.click={run(:eraser)}>
-        <Icon name={icons.eraser}/>"Erase"
+        <Icon name={icons.eraser}/><span>"Erase"</span>
       </button>
     </div>
     <button

@@ -1,6 +1,6 @@
 .trace-card { padding: 10px 14px 6px; border: 1px solid var(--edge); border-radius: 14px; background: var(--panel) }
 
-header { display: flex; align-items: center; gap: 6px; margin-bottom: 6px }
+header { display: flex; align-items: center; gap: 6px; min-height: 2rem; margin-bottom: 4px }
 
 h2 {
   flex: none;
@@ -13,14 +13,16 @@ h2 {
   text-align: center;
 }
 
-.summary { margin: 0 auto 0 0; color: var(--faint); font-size: 0.85rem }
+header button[aria-pressed="true"] { background: var(--post); color: var(--night) }
 
-.likeness { margin-left: 6px; color: var(--ink); white-space: nowrap }
+.summary { margin: 0 auto 0 0; color: var(--faint); font-size: 0.85rem; line-height: 1.1 }
+
+.likeness { display: block; color: var(--ink); white-space: nowrap }
 .likeness.exact { color: #fff; font-weight: 700 }
 
 /* The pins are above the drawing, and the seconds are below it. */
 .chart { position: relative; padding-block: 16px 10px }
-.chart svg { display: block; width: 100%; height: clamp(84px, (100dvh - 340px) / 3, 180px) }
+.chart svg { display: block; width: 100%; height: clamp(84px, (100dvh - 392px) / 3, 180px) }
 
 path { stroke-linejoin: round; vector-effect: non-scaling-stroke }
 
@@ -85,3 +87,9 @@ path { stroke-linejoin: round; vector-effect: non-scaling-stroke }
 
 .chart:has(.marker) .second { color: transparent }
 .marker.late span { right: 1px }
+
+@media (width < 960px) {
+  .trace-card { padding-inline: 10px }
+  header { gap: 4px }
+  header :global(button) { gap: 4px; padding-inline: 6px }
+}

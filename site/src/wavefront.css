@@ -12,6 +12,5 @@
 .probe { fill: none; stroke: var(--post); stroke-width: 1.5; stroke-dasharray: 5 5 }
 
 .band { fill: none; stroke: #fff; stroke-width: 18 }
-.sounding { fill: none; stroke-linecap: round }
-.aura { stroke: var(--post); stroke-width: 20; opacity: 0.55 }
-.core { stroke: #fff; stroke-width: 8 }
+.sounding { filter: drop-shadow(0 0 4px #fff) drop-shadow(0 0 9px var(--post)) }
+.core { fill: none; stroke: #fff; stroke-width: 9; stroke-linecap: round }

@@ -59,8 +59,7 @@ pub view Sounding(figure: Figure, post: Point) {
   >
     <circle class="band" transform={frame.move_to(post)} r={frame.distance(playback.ticks)}/>
   </mask>
-  <g class="sounding" mask="url(#on-ring)">
-    <path class="aura" d={frame.path(figure.links)}/>
-    <path class="core" d={frame.path(figure.links)}/>
+  <g class="sounding">
+    <path class="core" mask="url(#on-ring)" d={frame.path(figure.links)}/>
   </g>
 }

@@ -1,0 +1,35 @@
+import test_tabs { css, open_tab }
+import ./player { click_at, drag_line, draw_first_spark, place_three_posts }
+
+with test_tabs
+
+test "the page fits the window, and the sky stays put through a whole round" {
+  set_time_limit(120s)
+  tab = open_tab("/?storm=spark-1")
+  (width, height) = each((360, 740), (820, 1100), (1280, 800))
+  tab.resize(width, height)
+  top = gap_above_sky(tab)
+  expect not tab.overflows_horizontally(css("html"))
+
+  click_at(tab, 1, 0)
+  expect gap_above_sky(tab) == top
+  place_three_posts(tab)
+  expect gap_above_sky(tab) == top
+  drag_line(tab, 11, 11, 8, 8)
+  expect gap_above_sky(tab) == top and not tab.overflows_horizontally(css(".trace-card"))
+  draw_first_spark(tab)
+  tab.click("See the flash")
+  expect gap_above_sky(tab) == top and not tab.overflows_horizontally(css("html"))
+}
+
+fn gap_above_sky(tab: test_tabs.BrowserTab) -> F64 {
+  tab.bounding_box(css("#sky")).y - tab.bounding_box(css("h1")).y
+}
+
+test "nothing that a restless player does breaks the page" {
+  set_time_limit(120s)
+  tab = open_tab("/?storm=squall-5")
+  place_three_posts(tab)
+  drag_line(tab, 11, 11, 8, 8)
+  tab.run_random_steps(60)
+}
