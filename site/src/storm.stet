@@ -64,8 +64,11 @@ fn trunk_drops(count: Int, edit rng: Rng) -> List<Int> {
   drops
 }
 
-// Grows a stretch that starts at `tip` and falls by `drop` rows, and returns where it ends.
+// Grows a stretch that starts at `tip` and falls by `drop` rows, and returns where it ends. Nothing
+// grows on from the ground.
 fn extend(edit bolt: Bolt, tip: Point, drop: Int, edit rng: Rng) -> Point? {
+  if tip.y == 0 { return none }
+
   var shifts: List<Int> = [-3, -2, -1, 0, 1, 2, 3]
   rng.shuffle(edit shifts)
   for shift in shifts {

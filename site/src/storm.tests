@@ -8,6 +8,7 @@ test "a name that isn't a storm's is refused" {
 test "a bolt runs from the top of the cloud to the ground, with its level's forks" (storm: Storm) {
   bolt = storm.bolt()
   expect bolt.root.y == 11 and bolt.stretches[storm.level.trunk - 1].to.y == 0
+  expect bolt.stretches.all(part => part.from.y > 0)
   expect bolt.stretches.size == storm.level.stretch_count()
 
   starts = Set.of(bolt.stretches.map(part => part.from))
