@@ -20,3 +20,11 @@ test "storms differ from one another" {
   bolts = Set.of(List.filled_by(50, i => Storm { level, number: i + 1 }.bolt().stretches))
   expect bolts.size >= 48
 }
+
+test "every storm that can be named has a bolt" {
+  set_time_limit(120s)
+  level = each(Level.all)
+  for number in 1..=last_number {
+    expect Storm { level, number }.bolt().stretches.size == level.stretch_count()
+  }
+}
