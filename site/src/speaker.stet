@@ -24,6 +24,7 @@ fn start_sound(samples: [F32], pan: F64) {
   if @audio is none and window.supports("AudioContext") { @audio = AudioContext() }
   context = @audio else return
   if samples.is_empty() { return }
+  if context.state != :running { wake(context) }
 
   buffer = AudioBuffer(length: samples.size, sample_rate: synth.sample_rate)
   buffer.copy_to_channel(samples, 0)
@@ -33,6 +34,13 @@ fn start_sound(samples: [F32], pan: F64) {
   panner.connect(context.destination)
   source.start()
   @sounding = source
+}
+
+// A phone suspends a page's audio for a call, or while the page is in the background.
+action wake(context: AudioContext) {
+  overlap if running
+
+  await context.resume() catch e { Log.line("the audio wouldn't resume: {e}") }
 }
 
 fn stop_sound() {
