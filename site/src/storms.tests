@@ -64,3 +64,11 @@ test "a level's best score is kept, and a worse one doesn't replace it" {
   tab.reload()
   expect tab.texts(levels) == ["Spark best 100", "Squall", "Tempest", "Supercell"]
 }
+
+test "a double click on See the flash doesn't go on to the button that takes its place" {
+  tab = open_tab("/?storm=spark-1")
+  draw_first_spark(tab)
+  tab.point_at("See the flash", 40.0, 28.0)
+  tab.double_click("See the flash")
+  expect tab.address() == "/?storm=spark-1" and tab.texts(css(".points strong")) == ["100"]
+}

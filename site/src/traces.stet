@@ -14,6 +14,13 @@ pub data Probe { post: Int, ticks: F64 }
 
 pub var probe: Probe? = none
 
+// A chart that's removed from under the pointer never hears it leave.
+task forget_probe {
+  restart on game.current.storm
+
+  @probe = none
+}
+
 pub view TraceCard(post: Post, own: Trace, index: Int) {
   live claps = post.trace.claps()
   live has_every_arc = post.arcs == @claps

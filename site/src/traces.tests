@@ -96,3 +96,14 @@ test "pointing along a chart shows that distance in the sky, until the pointer l
   tab.hover(css("h1"))
   expect tab.count(css(".probe")) == 0
 }
+
+test "a distance that was being pointed at doesn't outlast its storm" {
+  tab = open_tab("/?storm=spark-1")
+  click_at(tab, 1, 0)
+  drag_line(tab, 5, 5, 6, 3)
+  tab.click("See the flash")
+  tab.hover(css(".chart"))
+  tab.press_in("Another Spark", "enter")
+  click_at(tab, 1, 0)
+  expect tab.count(css(".probe")) == 0
+}
