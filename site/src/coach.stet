@@ -9,15 +9,18 @@ table Step   | title: Str                                       | advice: Str {
   sketch     | "Sketch where the arcs agree."                   | "A point glows when all the posts have an arc through it. Drag from one point to another to draw a stretch."
   compare    | "Listen to your own thunder."                    | "It's the gold trace. Change your sketch until that fills the strike's shadow at every post, and then see the flash."
   matched    | "Your thunder is the strike's."                  | "Every post hears your sketch just as it heard the bolt. See the flash."
-  unheard | "There it is." | "You can still place a post, to hear what it sounded like."
-  flashed | "There it is." | "Play the strike at any post, and watch each part of the bolt light up as it's heard."
+  unheard    | "There it is."                                   | "You can still place a post, to hear what it sounded like."
+  flashed    | "There it is."                                   | "Play the strike at any post, and watch each part of the bolt light up as it's heard."
 }
 
 live step = next_step()
 
 fn next_step() -> Step {
   posts = game.current.posts
-  if game.current.has_flashed { return if posts.is_empty() { :unheard } else { :flashed } }
+  if game.current.has_flashed {
+    return if posts.is_empty() { :unheard } else { :flashed }
+  }
+
   if posts.is_empty() { return :first_post }
   if game.current.posts_left() > 0 { return :more_posts }
   if game.own_traces == posts.map(post => post.trace) { return :matched }

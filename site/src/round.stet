@@ -55,6 +55,8 @@ pub fn Round.place_post(edit self, place: Point) -> Bool {
 pub fn Round.set_arcs(edit self, index: Int, claps: [Clap]) {
   require 0 <= index < @posts.size
   claim identical(self, Round { ..old self, posts: @posts })
+  claim @posts.size == old @posts.size
+  claim every i, post in @posts { post.place == (old @posts)[i].place }
 
   @posts[index].arcs = @posts[index].trace.claps().filter(clap => claps.has(clap))
 }
@@ -75,7 +77,7 @@ pub fn Round.flash(edit self) {
   @has_flashed = true
 }
 
-// This is the only way to get at the bolt.
+// A round gives out its bolt only after the flash.
 pub fn Round.revealed_bolt(self) -> Figure? {
   claim if @has_flashed { result == @bolt } else { result is none }
 

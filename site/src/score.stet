@@ -20,6 +20,8 @@ pub data Score { found: Percent, on_target: Percent }
 pub fn Score.points(self) -> Percent { @found * @on_target / 100 }
 
 pub fn of(sketch: Figure, bolt: Figure) -> Score {
+  claim if sketch.is_empty() { result.points() == 0 }
+
   (drawn, real) = (spots_of(sketch), spots_of(bolt))
   Score { found: nearness(real, drawn), on_target: nearness(drawn, real) }
 }
