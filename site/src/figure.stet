@@ -100,6 +100,8 @@ pub proof fn drawing_order_is_forgotten(one: [Stretch], other: [Stretch]) {
   claim Figure.of(one) == Figure.of(other)
 
   links_are_among(one, other)
+
+  // It goes both ways, so the two sorted lists have the same members.
   links_are_among(other, one)
   same_members_sorted(Figure.of(one).links, Figure.of(other).links, (a, b) => a < b)
 }
@@ -108,6 +110,4 @@ proof fn links_are_among(lines: [Stretch], others: [Stretch]) {
   require are_among(lines, others)
 
   claim every link in Figure.of(lines).links { Figure.of(others).links.has(link) }
-
-  prove every line in lines { identical(links_of(line), links_of(line.reversed())) }
 }

@@ -50,7 +50,6 @@ fn gap(spot: Spot, targets: [Spot]) -> Int {
   var least = reach_cm * reach_cm
   for i, target in targets {
     invariant 0 <= least <= reach_cm * reach_cm and (least == 0) == targets[..i].has(spot)
-    invariant i > 0 or least == reach_cm * reach_cm
 
     least = min(least, squared_distance(spot, target))
   }

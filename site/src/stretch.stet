@@ -61,11 +61,11 @@ pub proof fn room_means_no_touch(earlier: Stretch, a: Int, later: Stretch, b: In
   claim not meet(earlier, a, later, b, parts)
 
   if meet(earlier, a, later, b, parts) {
+    // Each would have to balance across the other, and leaving room means that one of them can't.
     sides_balance(earlier, a, later, b, parts)
     sides_balance(later, b, earlier, a, parts)
     no_balance(earlier.side_of(later.from), parts - b, earlier.side_of(later.to), b)
     no_balance(later.side_of(earlier.from), parts - a, later.side_of(earlier.to), a)
-    prove earlier.side_of(earlier.from) == 0 and earlier.side_of(earlier.to) == 0
   }
 }
 
