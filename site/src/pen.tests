@@ -72,6 +72,8 @@ test "the eraser takes out all that one stroke crosses, and one Undo brings it b
   tab.click("Erase")
   drag_line(tab, 4, 5, 12, 5)
   expect sketch(tab) == "M600 490L640 330"
+  point_to(tab, 14, 3)
+  expect tab.attribute(css(".doomed"), "d") == "M600 490L640 330"
   click_at(tab, 14, 3)
   expect sketch(tab) == ""
   tab.click("Undo")

@@ -22,6 +22,7 @@ test "selecting a clap draws an arc at its distance, and selecting it again take
   tab.click("Post A's clap at 1.46 s, 502 m")
   expect (number(tab, ".arc", "cx"), number(tab, ".arc", "cy")) == (80.0, 610.0)
   expect number(tab, ".arc", "r").is_near(501.6 * 0.4, 0.1)
+  expect number(tab, ".arc", "stroke-width").is_near(8.575 * 0.4, 0.01)
   expect tab.attribute("Post A's clap at 1.46 s, 502 m", "aria-pressed") == "true"
   tab.click("Post A's clap at 1.46 s, 502 m")
   expect tab.count(css(".arc")) == 0
@@ -67,6 +68,7 @@ test "the sketch's trace is mirrored under the strike's, and matches it when the
   drag_line(tab, 16, 8, 16, 10)
   expect tab.texts(css(".post-0 .likeness")) == ["0% alike"]
   expect (tab.attribute(css(".post-0 .own"), "d") else "").contains("L197.5 0L198.5 -6")
+  expect tab.attribute(css(".post-0 .goal"), "d") == tab.attribute(css(".post-0 .heard"), "d")
 
   tab.click("Undo")
   draw_first_spark(tab)
