@@ -29,9 +29,9 @@ test "one right stretch is all on target, and finds part of the bolt" {
   drag_line(tab, 11, 11, 8, 8)
   tab.click("See the flash")
 
-  // It's 424 m of a bolt of 1,675 m, and the next 200 m earns just under half: 30.9% in all.
-  expect tab.texts(css(".sum")) == ["30% of the bolt found × 100% of your sketch on target"]
-  expect tab.texts(css(".points strong")) == ["30"] and tab.is_visible("You caught part of it.")
+  // It's 424 m of a bolt of 1,675 m, and the next 150 m earns just under half: 29.4% in all.
+  expect tab.texts(css(".sum")) == ["29% of the bolt found × 100% of your sketch on target"]
+  expect tab.texts(css(".points strong")) == ["29"] and tab.is_visible("That one got away.")
   expect tab.attribute(css(".bolt"), "d")
     == "M280 610L320 570M320 570L360 530M360 610L400 490M360 530L400 490"
       + "M360 290L400 490M360 290L400 250M400 250L440 210M440 210L480 170"
@@ -48,6 +48,6 @@ test "after the flash, nothing changes the sketch or its score" {
   tab.press("ctrl+z")
   tab.press("e")
   click_at(tab, 8, 8)
-  expect sketch(tab) == drawn and tab.texts(css(".points strong")) == ["30"]
+  expect sketch(tab) == drawn and tab.texts(css(".points strong")) == ["29"]
   expect tab.count(css(".anchor")) == 0 and tab.count(role(:button, "See the flash")) == 0
 }

@@ -15,7 +15,7 @@ test "a reload keeps the posts, the arcs, the sketch and the flash" {
 
   tab.click("See the flash")
   tab.reload()
-  expect tab.texts(css(".points strong")) == ["30"]
+  expect tab.texts(css(".points strong")) == ["29"]
 }
 
 test "a link to another storm starts afresh, and two tabs keep their own rounds" {

@@ -5,7 +5,7 @@ import ./stretch { Stretch }
 import ./travel { Spot, spots_along, squared_distance }
 
 // A line earns full credit if it's exactly right, and less in proportion until it's this far off.
-pub const reach_meters = 200
+pub const reach_meters = 150
 const reach_cm = reach_meters * 100
 
 // Both figures are measured at spots that are this far apart.

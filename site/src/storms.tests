@@ -49,7 +49,7 @@ test "a level's best score is kept, and a worse one doesn't replace it" {
   tab = open_tab("/?storm=spark-1")
   drag_line(tab, 11, 11, 8, 8)
   tab.click("See the flash")
-  expect tab.texts(levels) == ["Spark best 30", "Squall", "Tempest", "Supercell"]
+  expect tab.texts(levels) == ["Spark best 29", "Squall", "Tempest", "Supercell"]
   expect tab.texts(css(".next button")) == ["Another Spark"]
 
   other = open_tab("/?storm=spark-1")
