@@ -1,4 +1,7 @@
 import test_tabs { css, open_tab }
+import ./figure { Figure }
+import ./frame
+import ./storm { Storm }
 import ./player { click_at, drag_line, draw_first_spark, place_three_posts, sketch }
 
 with test_tabs
@@ -22,6 +25,15 @@ test "a friend who opens the copied link hears the same strike" {
   click_at(friend, 1, 0)
   expect friend.address() == tab.address()
   expect friend.attribute(css(".heard"), "d") == tab.attribute(css(".heard"), "d")
+}
+
+// storm.tests pins the bolts as native code grows them, and the page grows them in JavaScript.
+test "a link opens the same bolt in the browser, at every level" {
+  linked = Storm { level: each(Level.all), number: each(1, 9999) }
+  tab = open_tab("/?storm={linked.name()}")
+  drag_line(tab, 5, 5, 6, 3)
+  tab.click("See the flash")
+  expect tab.attribute(css(".bolt"), "d") == frame.path(Figure.of(linked.bolt().stretches).links)
 }
 
 test "a Supercell allows only two posts" {
