@@ -3,7 +3,8 @@
 import json { Json }
 import ./figure { Figure }
 import ./grid { Point }
-import ./travel { Tick, arrival_tick, spot_at, spots_along, tick_count }
+import ./stretch { Stretch }
+import ./travel { Tick, arrival_tick, arrives_during, spot_at, spots_along, tick_count }
 
 // Loudness is counted in meters of bolt. A tick that's this loud is part of a clap.
 pub const clap_level = 80
@@ -21,7 +22,26 @@ pub data Trace { levels: List<Int> } where levels.size == tick_count
 pub data Clap { first: Tick, last: Tick }
 pub Clap is Json
 
+// How many meters of these links are heard during a tick.
+spec fn meters_heard(links: [Stretch], post: Point, tick: Int) -> Int {
+  links.sum(link => spots_along(link, 1).count(spot => arrives_during(tick, spot, post)))
+}
+
+spec fn kinks_heard(kinks: [Point], post: Point, tick: Int) -> Int {
+  kinks.count(kink => arrives_during(tick, spot_at(kink), post))
+}
+
 pub fn hear(figure: Figure, post: Point) -> Trace {
+  // Each tick has the meters and the kinks whose sound arrives then, and nothing else.
+  claim every tick in 0..tick_count {
+    result.levels[tick]
+      == meters_heard(figure.links, post, tick)
+        + kink_level * kinks_heard(figure.kinks(), post, tick)
+  }
+
+  // Nothing arrives too late to be heard, and nothing is heard twice.
+  claim result.levels.sum()
+    == figure.links.sum(link => spots_along(link, 1).size) + kink_level * figure.kinks().size
   claim every kink in figure.kinks() { result.is_loud(arrival_tick(spot_at(kink), post)) }
 
   var levels = List.filled(tick_count, 0)
