@@ -56,13 +56,23 @@ pub fn hear(figure: Figure, post: Point) -> Trace {
 pub fn Trace.is_loud(self, tick: Tick) -> Bool { @levels[tick] >= clap_level }
 
 pub fn Trace.claps(self) -> List<Clap> {
-  // No loud tick is left out, and no clap is made up or overlaps another.
+  // No loud tick is left out, and no clap is made up.
   claim every tick in 0..tick_count {
     if @is_loud(tick) { result.any(clap => clap.covers(tick)) }
   }
 
   claim every clap in result { @is_loud(clap.first) and @is_loud(clap.last) }
-  claim every i in 1..result.size { result[i - 1].last < result[i].first }
+  claim every clap in result { clap.first <= clap.last }
+
+  // A clap never spans two quiet ticks in a row, and it takes two to end one. So there's only one
+  // way to split a trace into claps.
+  claim every clap in result {
+    every tick in clap.first..clap.last { @is_loud(tick) or @is_loud(tick + 1) }
+  }
+
+  claim every later in 0..result.size {
+    every earlier in 0..later { result[earlier].last + 2 < result[later].first }
+  }
 
   var claps = List<Clap>()
   for tick in 0..tick_count {
@@ -95,7 +105,18 @@ pub fn Clap.middle(self) -> F64 { F64(@first + @last + 1) / 2.0 }
 
 // Whether a point is on the arc that this clap draws around its post.
 pub fn Clap.could_be_from(self, point: Point, post: Point) -> Bool {
+  claim result == any tick in @first..=@last { arrives_during(tick, spot_at(point), post) }
+
   @covers(arrival_tick(spot_at(point), post))
+}
+
+// An arc always says something: whatever point is on it, a loud sound came from that very distance,
+// give or take a tick.
+pub proof fn no_arc_is_idle(trace: Trace, point: Point, post: Point) {
+  spec tick = arrival_tick(spot_at(point), post)
+  claim if trace.claps().any(clap => clap.could_be_from(point, post)) {
+    trace.is_loud(tick) or (trace.is_loud(tick - 1) and trace.is_loud(tick + 1))
+  }
 }
 
 // The puzzle is fair: wherever a post stands, each kink is on the arc of one of its claps.

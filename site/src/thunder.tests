@@ -27,6 +27,31 @@ test "an empty figure is silent" {
   expect hear(Figure(), at(0, 0)).levels.all(level => level == 0)
 }
 
+// The claps of a trace that's 80 m loud at these ticks, and just short of that at all the others.
+fn claps_of(loud: [Int]) -> List<(Int, Int)> {
+  trace = Trace { levels: List.filled_by(tick_count, tick => if loud.has(tick) { 80 } else { 79 }) }
+  trace.claps().map(clap => (Int(clap.first), Int(clap.last)))
+}
+
+test "a clap bridges one quiet tick, but not two" {
+  expect claps_of([]).is_empty()
+  expect claps_of([10, 12, 14]) == [(10, 14)]
+  expect claps_of([10, 13, 14]) == [(10, 10), (13, 14)]
+  expect claps_of([0, 289]) == [(0, 0), (289, 289)]
+}
+
+test "even with all its arcs drawn, one post rules out most of the cloud" {
+  level = each(storm.Level.all)
+  for number in 1..=25 {
+    figure = Figure.of(Storm { level, number }.bolt().stretches)
+    for post in [at(2, 0), at(0, 7), at(10, 13), at(20, 14)] {
+      claps = hear(figure, post).claps()
+      on_arcs = grid.cloud_points.count(point => claps.any(clap => clap.could_be_from(point, post)))
+      expect on_arcs < grid.cloud_points.size / 2
+    }
+  }
+}
+
 // The length of bolt within `reach` meters of the post, by geometry and not by adding up pieces.
 fn meters_within(storm: Storm, post: Point, reach: F64) -> F64 {
   var total = 0.0
