@@ -1,11 +1,12 @@
 // A figure is what a set of lines looks like, with no memory of how it was drawn. Both a sketch and
 // a bolt are heard and scored as figures.
 import ./grid { Point }
+import ./links { is_link, lies_along, links_of }
 import ./stretch { Stretch }
 
-// A link joins a grid point to the very next one along its line, and points to the right or
-// straight up. A figure keeps its links in order, so there's only one way to store any picture.
+// A figure has only links, and keeps them in order, so there's only one way to store any picture.
 pub type Figure { pub readonly links: List<Stretch> }
+  claim every link in @links { is_link(link) }
   claim every later in 0..@links.size {
     every earlier in 0..later { @links[earlier] < @links[later] }
   }
@@ -14,7 +15,7 @@ pub fn Figure.new() -> Figure { Figure { links: [] } }
 
 pub fn Figure.of(lines: [Stretch]) -> Figure {
   claim every link: Stretch {
-    result.links.has(link) == lines.any(line => links_of(line).has(link))
+    result.links.has(link) == (is_link(link) and any line in lines { lies_along(link, line) })
   }
 
   var figure = Figure()
@@ -26,13 +27,14 @@ pub fn Figure.is_empty(self) -> Bool { @links.is_empty() }
 
 pub fn Figure.draw(edit self, line: Stretch) {
   claim every link: Stretch {
-    @links.has(link) == (old @links.has(link) or links_of(line).has(link))
+    @links.has(link) == (old @links.has(link) or (is_link(link) and lies_along(link, line)))
   }
 
   for link in links_of(line) { @add(link) }
 }
 
 fn Figure.add(edit self, link: Stretch) {
+  proved require is_link(link)
   claim every other: Stretch {
     @links.has(other) == (old @links.has(other) or other == link)
   }
@@ -67,25 +69,6 @@ pub fn Figure.links_at(self, point: Point) -> List<Stretch> {
 fn Figure.runs_straight_through(self, point: Point) -> Bool {
   [one, other] = @links_at(point) else return false
   one.across() == other.across() and one.up() == other.up()
-}
-
-fn links_of(line: Stretch) -> List<Stretch> {
-  cut_at_grid_points(if line.from < line.to { line } else { line.reversed() })
-}
-
-fn cut_at_grid_points(line: Stretch) -> List<Stretch> {
-  count = line.across().gcd(line.up())
-  List.filled_by(count, i => Stretch {
-    from: part_way(line, i, count),
-    to: part_way(line, i + 1, count),
-  })
-}
-
-fn part_way(line: Stretch, steps: Int, count: Int) -> Point {
-  Point {
-    x: line.from.x + line.across() / count * steps,
-    y: line.from.y + line.up() / count * steps,
-  }
 }
 
 // Whether each of these lines is among the others, in one direction or the other.

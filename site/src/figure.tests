@@ -11,6 +11,13 @@ test "a line is the same figure whether it's drawn whole or in overlapping piece
   expect Figure.of([line(4, 0, 10, 3)]) == Figure.of([line(10, 3, 6, 1), line(4, 0, 8, 2)])
 }
 
+test "a line has a link between each grid point on it and the next" (whole: Stretch) {
+  on_line =
+    grid.all_points.filter(point => whole.distance_to(F64(point.x), F64(point.y)) < 0.000001)
+  expect Figure.of([whole]).links
+    == List.filled_by(on_line.size - 1, i => Stretch { from: on_line[i], to: on_line[i + 1] })
+}
+
 test "a line's links add up to its length, and its only kinks are its ends" (whole: Stretch) {
   figure = Figure.of([whole])
   expect (math.sum_of(figure.links, link => link.length()) - whole.length()).abs() < 0.000001

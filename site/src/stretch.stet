@@ -34,6 +34,12 @@ pub fn Stretch.side_of(self, point: Point) -> Int {
   @across() * (point.y - @from.y) - @up() * (point.x - @from.x)
 }
 
+// Whether a point is on the stretch, which includes its ends. Points are ordered by x and then by
+// y, which along any one line is the order that they come in.
+pub spec fn Stretch.passes_through(self, point: Point) -> Bool {
+  @side_of(point) == 0 and (@from <= point <= @to or @to <= point <= @from)
+}
+
 // Whether `later` keeps off this stretch, except that it may start from this one's end or start.
 pub fn Stretch.leaves_room_for(self, later: Stretch) -> Bool {
   if later.from == @from or later.from == @to { return @side_of(later.to) != 0 }
