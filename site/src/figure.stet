@@ -94,3 +94,112 @@ proof fn links_are_among(lines: [Stretch], others: [Stretch]) {
 
   claim every link in Figure.of(lines).links { Figure.of(others).links.has(link) }
 }
+
+// Whether `others` go over all of these lines, in however many pieces. From each grid point on a
+// line but its last, one of them has to carry on along it.
+pub spec fn are_covered(lines: [Stretch], others: [Stretch]) -> Bool {
+  every line in lines {
+    every point: Point {
+      if line.passes_through(point) and (point < line.from or point < line.to) {
+        any other in others { carries_on(other, line, point) }
+      }
+    }
+  }
+}
+
+spec fn carries_on(other: Stretch, line: Stretch, point: Point) -> Bool {
+  other.passes_through(point) and any further: Point {
+    point < further and line.passes_through(further) and other.passes_through(further)
+  }
+}
+
+// Lines that go over the same ground make the same figure, however they're cut up or overlap.
+pub proof fn pieces_are_forgotten(one: [Stretch], other: [Stretch]) {
+  require are_covered(one, other) and are_covered(other, one)
+
+  claim Figure.of(one) == Figure.of(other)
+
+  links_are_covered(one, other)
+  links_are_covered(other, one)
+  same_members_sorted(Figure.of(one).links, Figure.of(other).links, (a, b) => a < b)
+}
+
+proof fn links_are_covered(lines: [Stretch], others: [Stretch]) {
+  require are_covered(lines, others)
+
+  claim every link in Figure.of(lines).links { Figure.of(others).links.has(link) }
+
+  prove every link in Figure.of(lines).links {
+    any other in others { lies_along(link, other) }
+  } by {
+    prove every line in lines {
+      if lies_along(link, line) {
+        any other in others { lies_along(link, other) }
+      }
+    } by {
+      prove any other in others { carries_on(other, line, link.from) }
+      prove every other in others {
+        if carries_on(other, line, link.from) { lies_along(link, other) }
+      } by {
+        carries_the_link(other, line, link)
+      }
+    }
+  }
+}
+
+proof fn carries_the_link(other: Stretch, line: Stretch, link: Stretch) {
+  require is_link(link) and lies_along(link, line) and carries_on(other, line, link.from)
+
+  claim lies_along(link, other)
+
+  prove every further: Point {
+    if link.from < further and line.passes_through(further) and other.passes_through(further) {
+      other.passes_through(link.to)
+    }
+  } by {
+    links.skips_no_point(link, line, further)
+    stretch.share_the_points_between(line, other, link.from, link.to, further)
+  }
+}
+
+// So that `are_covered` can't ask too much: it holds both ways for a line that's cut in two.
+pub proof fn halves_cover_the_whole(whole: Stretch, first: Stretch, second: Stretch) {
+  require first.from == whole.from and first.to == second.from and second.to == whole.to
+  require whole.passes_through(first.to)
+
+  claim are_covered([whole], [first, second]) and are_covered([first, second], [whole])
+
+  part_of_the_whole(first, whole)
+  part_of_the_whole(second, whole)
+}
+
+proof fn part_of_the_whole(part: Stretch, whole: Stretch) {
+  require lies_along(part, whole)
+
+  spec low = if part.from < part.to { part.from } else { part.to }
+  spec high = if part.from < part.to { part.to } else { part.from }
+  claim every point: Point {
+    part.passes_through(point) == (whole.passes_through(point) and low <= point <= high)
+  }
+
+  claim every point: Point {
+    if part.passes_through(point) and point < high {
+      carries_on(part, whole, point) and carries_on(whole, part, point)
+    }
+  }
+
+  prove part.passes_through(low) and part.passes_through(high)
+  prove every point: Point {
+    part.passes_through(point) == (whole.passes_through(point) and low <= point <= high)
+  } by {
+    if low < point <= high {
+      if whole.passes_through(point) {
+        stretch.share_the_points_between(whole, part, low, point, high)
+      }
+
+      if part.passes_through(point) {
+        stretch.share_the_points_between(part, whole, low, point, high)
+      }
+    }
+  }
+}

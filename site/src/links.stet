@@ -52,7 +52,32 @@ fn part_way(line: Stretch, steps: Int, count: Int) -> Point {
   }
 }
 
-// The rest of this file is proof. The grid points on a line are all a whole number of steps from
+// A link that lies along a line skips none of that line's grid points.
+pub proof fn skips_no_point(link: Stretch, line: Stretch, point: Point) {
+  require is_link(link) and lies_along(link, line) and line.passes_through(point)
+
+  claim point <= link.from or link.to <= point
+
+  spec forward = if line.from < line.to { line } else { line.reversed() }
+  link_is_a_step(forward, link)
+  points_are_whole_steps(forward, point)
+  steps_are_ordered(
+    forward,
+    link.from,
+    steps_to(forward, link.from),
+    point,
+    steps_to(forward, point),
+  )
+  steps_are_ordered(
+    forward,
+    point,
+    steps_to(forward, point),
+    link.to,
+    steps_to(forward, link.from) + 1,
+  )
+}
+
+// The grid points on a line are all a whole number of steps from
 // its start, where a step is the line's size over `step_count`.
 
 spec fn step_count(line: Stretch) -> Int { line.across().gcd(line.up()) }

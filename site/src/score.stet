@@ -65,3 +65,12 @@ pub proof fn drawing_order_is_ignored(one: [Stretch], other: [Stretch], bolt: Fi
 
   figure.drawing_order_is_forgotten(one, other)
 }
+
+// A line scores the same whether it's drawn whole, or in pieces that may overlap.
+pub proof fn pieces_are_ignored(one: [Stretch], other: [Stretch], bolt: Figure) {
+  require figure.are_covered(one, other) and figure.are_covered(other, one)
+
+  claim of(Figure.of(one), bolt) == of(Figure.of(other), bolt)
+
+  figure.pieces_are_forgotten(one, other)
+}

@@ -92,3 +92,32 @@ proof fn no_balance(first: Int, first_weight: Int, second: Int, second_weight: I
     first * first_weight + second * second_weight != 0
   }
 }
+
+// Two points fix a line, so stretches that share two points share all those between them.
+pub proof fn share_the_points_between(
+  one: Stretch,
+  other: Stretch,
+  first: Point,
+  middle: Point,
+  last: Point,
+) {
+  require first < middle <= last and one.passes_through(middle)
+  require one.passes_through(first) and one.passes_through(last)
+  require other.passes_through(first) and other.passes_through(last)
+
+  claim other.passes_through(middle)
+
+  spec x = last.x - first.x
+  spec y = last.y - first.y
+  parallels_chain(x, y, one.across(), one.up(), middle.x - first.x, middle.y - first.y)
+  parallels_chain(other.across(), other.up(), x, y, middle.x - first.x, middle.y - first.y)
+}
+
+// Two directions that are parallel to a third, which is in the middle here, are parallel too.
+proof fn parallels_chain(x1: Int, y1: Int, x2: Int, y2: Int, x3: Int, y3: Int) {
+  require (x2 != 0 or y2 != 0) and x1 * y2 == y1 * x2 and x2 * y3 == y2 * x3
+
+  claim x1 * y3 == y1 * x3
+
+  prove x2 * (x1 * y3 - y1 * x3) == 0 and y2 * (x1 * y3 - y1 * x3) == 0
+}
