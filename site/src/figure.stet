@@ -51,8 +51,23 @@ pub fn Figure.erase(edit self, link: Stretch) {
   @links.retain(other => other != link)
 }
 
+// Whether the figure ends, bends or forks at a point, going by the links that meet there.
+pub spec fn Figure.has_kink_at(self, point: Point) -> Bool {
+  meeting = @links.filter(link => point == link.from or point == link.to)
+  match meeting.size {
+    0 => false
+    2 => meeting[0].side_of(meeting[1].from) != 0 or meeting[0].side_of(meeting[1].to) != 0
+    else => true
+  }
+}
+
 // The points where the figure bends, forks or ends.
 pub fn Figure.kinks(self) -> List<Point> {
+  claim every point: Point { result.has(point) == @has_kink_at(point) }
+  claim every later in 0..result.size {
+    every earlier in 0..later { result[earlier] != result[later] }
+  }
+
   ends = Set.of(@links.flat_map(link => [link.from, link.to]))
   var kinks = List<Point>()
   for point in ends {
@@ -67,7 +82,11 @@ pub fn Figure.links_at(self, point: Point) -> List<Stretch> {
 }
 
 fn Figure.runs_straight_through(self, point: Point) -> Bool {
+  claim result
+    == (@links.any(link => link.from == point or link.to == point) and not @has_kink_at(point))
+
   [one, other] = @links_at(point) else return false
+  proof links.in_line_means_same_step(one, other, point)
   one.across() == other.across() and one.up() == other.up()
 }
 

@@ -77,6 +77,22 @@ pub proof fn skips_no_point(link: Stretch, line: Stretch, point: Point) {
   )
 }
 
+// Two links that meet are in line just when they make the same step.
+pub proof fn in_line_means_same_step(one: Stretch, other: Stretch, point: Point) {
+  require is_link(one) and is_link(other)
+  require (point == one.from or point == one.to) and (point == other.from or point == other.to)
+
+  claim (one.side_of(other.from) == 0 and one.side_of(other.to) == 0)
+    == (one.across() == other.across() and one.up() == other.up())
+
+  if one.side_of(other.from) == 0 and one.side_of(other.to) == 0 {
+    parallel_means_multiple(one.across(), one.up(), other.across(), other.up())
+    spec times = multiple(one.across(), one.up(), other.across(), other.up())
+    prove times > 0
+    no_factor_beats_gcd(times, other.across(), other.up())
+  }
+}
+
 // The grid points on a line are all a whole number of steps from
 // its start, where a step is the line's size over `step_count`.
 

@@ -42,7 +42,9 @@ pub fn hear(figure: Figure, post: Point) -> Trace {
   // Nothing arrives too late to be heard, and nothing is heard twice.
   claim result.levels.sum()
     == figure.links.sum(link => spots_along(link, 1).size) + kink_level * figure.kinks().size
-  claim every kink in figure.kinks() { result.is_loud(arrival_tick(spot_at(kink), post)) }
+  claim every point: Point {
+    if figure.has_kink_at(point) { result.is_loud(arrival_tick(spot_at(point), post)) }
+  }
 
   var levels = List.filled(tick_count, 0)
   for link in figure.links {
@@ -122,8 +124,8 @@ pub proof fn no_arc_is_idle(trace: Trace, point: Point, post: Point) {
 // The puzzle is fair: wherever a post stands, each kink is on the arc of one of its claps.
 pub proof fn every_kink_has_an_arc(figure: Figure, post: Point) {
   claim if hear(figure, post) returns trace {
-    if figure.kinks() returns kinks {
-      every kink in kinks { trace.claps().any(clap => clap.could_be_from(kink, post)) }
+    every point: Point {
+      if figure.has_kink_at(point) { trace.claps().any(clap => clap.could_be_from(point, post)) }
     }
   }
 }
