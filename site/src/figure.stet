@@ -18,12 +18,24 @@ pub fn Figure.of(lines: [Stretch]) -> Figure {
     result.links.has(link) == (is_link(link) and any line in lines { lies_along(link, line) })
   }
 
+  claim if lines.all(line => line.is_in_cloud()) { result.is_in_cloud() }
+
   var figure = Figure()
   for line in lines { figure.draw(line) }
+  prove every line in lines {
+    every point: Point {
+      if line.is_in_cloud() and line.passes_through(point) { point.is_in_cloud() }
+    }
+  } by {
+    stretch.stays_in_cloud(line, point)
+  }
+
   figure
 }
 
 pub fn Figure.is_empty(self) -> Bool { @links.is_empty() }
+
+pub fn Figure.is_in_cloud(self) -> Bool { @links.all(link => link.is_in_cloud()) }
 
 pub fn Figure.draw(edit self, line: Stretch) {
   claim every link: Stretch {

@@ -26,6 +26,12 @@ pub fn Point.is_in_cloud(self) -> Bool { cloud_left <= @x <= cloud_right and @y 
 
 // A post has to stand at least two cells from the cloud.
 pub fn Point.is_clear_of_cloud(self) -> Bool {
+  claim result == every other: Point {
+    if other.is_in_cloud() { (other.x - @x).abs() >= 2 or (other.y - @y).abs() >= 2 }
+  }
+
+  spec nearest = Point { x: @x.clamp(cloud_left, cloud_right), y: min(@y, cloud_top) }
+  prove nearest.is_in_cloud()
   @x <= cloud_left - 2 or @x >= cloud_right + 2 or @y >= cloud_top + 2
 }
 

@@ -1,4 +1,4 @@
-import ./shapes { at }
+import ./shapes { at, line }
 
 test "any saved moves give a round that saves and resumes as itself" (saved: Progress) {
   played = saved.resume()
@@ -15,4 +15,18 @@ test "saved posts that break the rules are left out" {
   }
 
   expect saved.resume().posts.map(post => post.place) == [at(0, 0), at(1, 0)]
+}
+
+test "saved lines that leave the cloud are left out, and so are arcs that weren't heard" {
+  // From this post, the tip at (6, 0) is 500 m away, which is in tick 58.
+  (heard, unheard) = (Clap { first: 58, last: 58 }, Clap { first: 58, last: 59 })
+  saved = Progress {
+    storm: Storm { level: :spark, number: 1 },
+    posts: [PlacedPost { place: at(1, 0), arcs: [unheard, heard, heard] }],
+    lines: [line(3, 0, 6, 0), line(5, 5, 6, 3), line(9, 11, 9, 12), line(16, 4, 17, 4)],
+    has_flashed: false,
+  }
+
+  expect saved.resume().sketch.links == [line(5, 5, 6, 3)]
+  expect saved.resume().posts[0].arcs == [heard]
 }

@@ -20,8 +20,21 @@ pub type Round {
   claim every post in @posts { post.trace == hear(@bolt, post.place) }
   claim @posts.size <= @storm.level.posts
   claim every post in @posts { post.place.is_clear_of_cloud() }
+  claim every later in 0..@posts.size {
+    every earlier in 0..later { @posts[earlier].place != @posts[later].place }
+  }
+  // A post's arcs are some of the claps that it heard, in order and with no repeats.
+  claim every post in @posts {
+    post.arcs == post.trace.claps().filter(clap => post.arcs.has(clap))
+  }
+  claim @bolt.is_in_cloud() and @sketch.is_in_cloud()
 
-pub fn Round.new(storm: Storm) -> Round { Round { storm, bolt: Figure.of(storm.bolt().stretches) } }
+pub fn Round.new(storm: Storm) -> Round {
+  claim result.storm == storm and result.posts.is_empty() and result.sketch.is_empty()
+  claim not result.has_flashed
+
+  Round { storm, bolt: Figure.of(storm.bolt().stretches) }
+}
 
 pub fn Round.posts_left(self) -> Int { @storm.level.posts - @posts.size }
 
@@ -33,6 +46,11 @@ pub fn Round.is_under_way(self) -> Bool {
 pub fn Round.post_at(self, place: Point) -> Int? { @posts.find_where(post => post.place == place) }
 
 pub fn Round.can_place(self, place: Point) -> Bool {
+  claim result
+    == (place.is_clear_of_cloud()
+      and @posts.size < @storm.level.posts
+      and every post in @posts { post.place != place })
+
   place.is_clear_of_cloud() and @posts_left() > 0 and @post_at(place) is none
 }
 
@@ -46,6 +64,10 @@ pub fn Round.place_post(edit self, place: Point) -> Bool {
     @posts == old @posts
   }
 
+  claim if result {
+    @posts[@posts.size - 1].place == place and @posts[@posts.size - 1].arcs.is_empty()
+  }
+
   if not @can_place(place) { return false }
   @posts.push(Post { place, trace: hear(@bolt, place) })
   true
@@ -57,12 +79,16 @@ pub fn Round.set_arcs(edit self, index: Int, claps: [Clap]) {
   claim identical(self, Round { ..old self, posts: @posts })
   claim @posts.size == old @posts.size
   claim every i, post in @posts { post.place == (old @posts)[i].place }
+  claim every i, post in @posts { i == index or post == (old @posts)[i] }
+  claim @posts[index].arcs == (old @posts)[index].trace.claps().filter(clap => claps.has(clap))
 
   @posts[index].arcs = @posts[index].trace.claps().filter(clap => claps.has(clap))
 }
 
-// Once the bolt has been seen, the sketch can't be touched up.
+// Once the bolt has been seen, the sketch can't be touched up. The pen and what's saved only give
+// lines that are in the cloud.
 pub fn Round.set_sketch(edit self, take sketch: Figure) {
+  require sketch.is_in_cloud()
   claim identical(
     self,
     if old @has_flashed { old self } else { Round { ..old self, sketch: old sketch } },

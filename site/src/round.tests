@@ -25,6 +25,14 @@ test "a clap that the post didn't hear draws no arc" {
   expect round.posts.map(post => post.arcs.size) == [1, 0, 0]
 }
 
+test "selecting claps at one post leaves the other posts' arcs alone" {
+  var round = with_three_posts(first_spark)
+  claps = round.posts.map(post => post.trace.claps())
+  for i in 0..3 { round.set_arcs(i, claps[i]) }
+  round.set_arcs(1, [claps[1][2], claps[1][0]])
+  expect round.posts.map(post => post.arcs) == [claps[0], [claps[1][0], claps[1][2]], claps[2]]
+}
+
 test "with every arc drawn, all the posts agree at each kink" (storm: Storm) {
   var round = with_three_posts(storm)
   expect crossings(round.posts).is_empty()

@@ -93,6 +93,13 @@ proof fn no_balance(first: Int, first_weight: Int, second: Int, second_weight: I
   }
 }
 
+// The cloud has no hollows, so a stretch whose ends are in it stays in it.
+pub proof fn stays_in_cloud(line: Stretch, point: Point) {
+  require line.is_in_cloud() and line.passes_through(point)
+
+  claim point.is_in_cloud()
+}
+
 // Two points fix a line, so stretches that share two points share all those between them.
 pub proof fn share_the_points_between(
   one: Stretch,
