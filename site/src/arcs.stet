@@ -2,11 +2,10 @@
 import ./frame
 import ./game
 import ./grid { Point }
-import ./round
 import ./thunder { Clap }
 
 pub view Arcs() {
-  live crossings = round.crossings(game.current.posts)
+  live crossings = game.current.crossings()
 
   // The arcs fade away outside the cloud, where there's nothing to find.
   <radialGradient id="fade" gradientUnits="userSpaceOnUse" cx="440" cy="390" r="420">
@@ -26,7 +25,7 @@ pub view Arcs() {
   for crossing in @crossings {
     <circle
       class="crossing"
-      class.unanimous={crossing.posts == game.current.storm.level.posts}
+      class.unanimous={crossing.glows}
       cx={frame.x(crossing.point.x)}
       cy={frame.y(crossing.point.y)}
       r="6"

@@ -1,6 +1,5 @@
 // A line or two that says what to do next.
 import ./game
-import ./round
 
 table Step   | title: Str                                       | advice: Str {
   first_post | "Lightning has struck, somewhere in this cloud." | "Nobody saw the bolt, but you can redraw it from its thunder. Place a listening post beside or above the cloud."
@@ -25,7 +24,7 @@ fn next_step() -> Step {
   if game.current.posts_left() > 0 { return :more_posts }
   if game.own_traces == posts.map(post => post.trace) { return :matched }
   if not game.current.sketch.is_empty() { return :compare }
-  if round.crossings(posts).any(crossing => crossing.posts == posts.size) { :sketch } else { :arcs }
+  if game.current.crossings().any(crossing => crossing.glows) { :sketch } else { :arcs }
 }
 
 pub view Coach() {

@@ -42,6 +42,16 @@ pub const all_points: List<Point> = List.filled_by((last_column + 1) * (last_row
 
 pub const cloud_points: List<Point> = all_points.filter(point => point.is_in_cloud())
 
+pub proof fn cloud_points_are_the_cloud() {
+  claim every point: Point { cloud_points.has(point) == point.is_in_cloud() }
+
+  prove every point: Point {
+    if point.is_in_cloud() {
+      cloud_points[(point.x - cloud_left) * (cloud_top + 1) + point.y] == point
+    }
+  }
+}
+
 // The points where a line or a post may go.
 pub const usable_points: List<Point> =
   all_points.filter(point => point.is_in_cloud() or point.is_clear_of_cloud())

@@ -116,20 +116,72 @@ pub fn Round.score(self) -> Score? {
   score.of(@sketch, try @revealed_bolt())
 }
 
-// A point in the cloud, and how many posts have an arc through it.
-pub data Crossing { key point: Point, posts: Int }
+// A point in the cloud, and how many posts have an arc through it. It glows if that's all the posts
+// that the level has.
+pub data Crossing { key point: Point, posts: Int, glows: Bool }
+
+spec fn Post.has_arc_through(self, point: Point) -> Bool {
+  any clap in @arcs { clap.could_be_from(point, @place) }
+}
 
 // The points where the arcs of two or more posts agree.
-pub fn crossings(posts: [Post]) -> List<Crossing> {
+pub fn Round.crossings(self) -> List<Crossing> {
+  claim every point: Point {
+    result.any(crossing => crossing.point == point)
+      == (point.is_in_cloud() and @posts.count(post => post.has_arc_through(point)) >= 2)
+  }
+
+  claim every crossing in result {
+    crossing.posts == @posts.count(post => post.has_arc_through(crossing.point))
+  }
+
+  claim every point: Point {
+    result.any(crossing => crossing.point == point and crossing.glows)
+      == (point.is_in_cloud()
+        and @posts.size == @storm.level.posts
+        and @posts.all(post => post.has_arc_through(point)))
+  }
+
+  proof grid.cloud_points_are_the_cloud()
   var found = List<Crossing>()
-  for point in grid.cloud_points {
-    count = posts_agreeing_on(point, posts)
-    if count >= 2 { found.push(Crossing { point, posts: count }) }
+  for i, point in grid.cloud_points {
+    invariant every crossing in found {
+      crossing.point.is_in_cloud()
+        and crossing.posts >= 2
+        and crossing.posts == @posts.count(post => post.has_arc_through(crossing.point))
+        and crossing.glows == (crossing.posts == @storm.level.posts)
+    }
+
+    invariant every done in grid.cloud_points[..i] {
+      if @posts.count(post => post.has_arc_through(done)) >= 2 {
+        found.any(crossing => crossing.point == done)
+      }
+    }
+
+    count = posts_agreeing_on(point, @posts)
+    if count >= 2 {
+      found.push(Crossing { point, posts: count, glows: count == @storm.level.posts })
+    }
   }
 
   found
 }
 
 pub fn posts_agreeing_on(point: Point, posts: [Post]) -> Int {
+  claim result == posts.count(post => post.has_arc_through(point))
+
   posts.count(post => post.arcs.any(clap => clap.could_be_from(point, post.place)))
+}
+
+// No player is misled: once all the posts are placed and all their arcs drawn, every kink glows.
+pub proof fn every_kink_can_glow(round: Round, kink: Point) {
+  require round.posts.size == round.storm.level.posts and round.bolt.has_kink_at(kink)
+  require every post in round.posts { post.arcs == post.trace.claps() }
+  require every post in round.posts { hear(round.bolt, post.place) returns _ }
+
+  claim round.crossings().any(crossing => crossing.point == kink and crossing.glows)
+
+  prove every post in round.posts { post.has_arc_through(kink) } by {
+    thunder.every_kink_has_an_arc(round.bolt, post.place)
+  }
 }

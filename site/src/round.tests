@@ -35,12 +35,24 @@ test "selecting claps at one post leaves the other posts' arcs alone" {
 
 test "with every arc drawn, all the posts agree at each kink" (storm: Storm) {
   var round = with_three_posts(storm)
-  expect crossings(round.posts).is_empty()
+  expect round.crossings().is_empty()
   for i in 0..round.posts.size { round.set_arcs(i, round.posts[i].trace.claps()) }
   for part in storm.bolt().stretches {
-    expect crossings(round.posts).has(Crossing { point: part.from, posts: storm.level.posts })
-    expect crossings(round.posts).has(Crossing { point: part.to, posts: storm.level.posts })
+    expect round.crossings()
+      .has(Crossing { point: part.from, posts: storm.level.posts, glows: true })
+    expect round.crossings().has(Crossing { point: part.to, posts: storm.level.posts, glows: true })
   }
+}
+
+test "two posts that agree make a point glow only at a level that has just two" {
+  (level, glows) = each((storm.Level.tempest, false), (storm.Level.supercell, true))
+  var round = Round(Storm { level, number: 1 })
+  for i, place in [at(1, 0), at(19, 0)] {
+    expect round.place_post(place)
+    round.set_arcs(i, round.posts[i].trace.claps())
+  }
+
+  expect round.crossings().has(Crossing { point: round.storm.bolt().root, posts: 2, glows })
 }
 
 test "the bolt and the score are hidden until the flash, and then the sketch is final" {
