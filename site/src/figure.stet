@@ -13,11 +13,15 @@ pub type Figure { pub readonly links: List<Stretch> }
 
 pub fn Figure.new() -> Figure { Figure { links: [] } }
 
-pub fn Figure.of(lines: [Stretch]) -> Figure {
-  claim every link: Stretch {
-    result.links.has(link) == (is_link(link) and any line in lines { lies_along(link, line) })
+// Whether the figure has just the links that lie along these lines.
+pub spec fn Figure.is_drawn_by(self, lines: [Stretch]) -> Bool {
+  every link: Stretch {
+    @links.has(link) == (is_link(link) and any line in lines { lies_along(link, line) })
   }
+}
 
+pub fn Figure.of(lines: [Stretch]) -> Figure {
+  claim result.is_drawn_by(lines)
   claim if lines.all(line => line.is_in_cloud()) { result.is_in_cloud() }
 
   var figure = Figure()
@@ -100,6 +104,26 @@ fn Figure.runs_straight_through(self, point: Point) -> Bool {
   [one, other] = @links_at(point) else return false
   proof links.in_line_means_same_step(one, other, point)
   one.across() == other.across() and one.up() == other.up()
+}
+
+// A figure can be saved as its links, since drawing those makes the same one.
+pub proof fn links_redraw_it(redrawn: Figure, figure: Figure) {
+  require redrawn.is_drawn_by(figure.links)
+
+  claim redrawn == figure
+
+  prove every link in redrawn.links {
+    every line in figure.links {
+      if lies_along(link, line) { link == line }
+    }
+  } by {
+    links.skips_no_point(line, line, link.from)
+    links.skips_no_point(line, line, link.to)
+  }
+
+  prove every link in figure.links { lies_along(link, link) }
+
+  same_members_sorted(redrawn.links, figure.links, (a, b) => a < b)
 }
 
 // Whether each of these lines is among the others, in one direction or the other.

@@ -3,7 +3,7 @@
 import json { Json }
 import ./figure { Figure }
 import ./grid { Point }
-import ./round { Round }
+import ./round { Post, Round }
 import ./storm { Storm }
 import ./stretch { Stretch }
 import ./thunder { Clap }
@@ -23,13 +23,45 @@ pub fn Progress.of(played: Round) -> Progress {
   }
 }
 
+// Whether a round would accept all of the saved posts.
+spec fn Progress.has_legal_posts(self) -> Bool {
+  @posts.size <= @storm.level.posts and every i, post in @posts {
+    post.place.is_clear_of_cloud() and every earlier in 0..i { @posts[earlier].place != post.place }
+  }
+}
+
+spec fn are_restored(posts: [Post], saved: [PlacedPost]) -> Bool {
+  posts.size == saved.size and every i, post in posts {
+    post.place == saved[i].place
+      and post.arcs == post.trace.claps().filter(clap => saved[i].arcs.has(clap))
+  }
+}
+
 pub fn Progress.resume(self) -> Round {
+  claim result.storm == @storm and result.has_flashed == @has_flashed
+  claim result.sketch.is_drawn_by(@lines.filter(line => line.is_in_cloud()))
+  claim if @has_legal_posts() { are_restored(result.posts, @posts) }
+
   var resumed = Round(@storm)
-  for post in @posts {
+  for i, post in @posts {
+    invariant resumed.storm == @storm and not resumed.has_flashed
+    invariant if @has_legal_posts() { are_restored(resumed.posts, @posts[..i]) }
+
     if resumed.place_post(post.place) { resumed.set_arcs(resumed.posts.size - 1, post.arcs) }
   }
 
   resumed.set_sketch(Figure.of(@lines.filter(line => line.is_in_cloud())))
   if @has_flashed { resumed.flash() }
   resumed
+}
+
+// What's saved of a round brings back that very round.
+pub proof fn nothing_is_lost(played: Round) {
+  claim if Progress.of(played) returns saved {
+    if saved.resume() returns resumed { resumed == played }
+  }
+
+  prove played.sketch.links.filter(line => line.is_in_cloud()) == played.sketch.links
+
+  figure.links_redraw_it(Progress.of(played).resume().sketch, played.sketch)
 }

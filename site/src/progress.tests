@@ -5,6 +5,24 @@ test "any saved moves give a round that saves and resumes as itself" (saved: Pro
   expect json.decode<Progress>(json.encode(Progress.of(played))).resume() == played
 }
 
+// Generated claps are hardly ever ones that a post heard, so this picks among the real ones.
+test "a round with arcs and a sketch is the same after it's been saved as text" (
+  storm: Storm,
+  is_selected: [Bool; 8],
+  has_flashed: Bool,
+) {
+  var played = Round(storm)
+  for place in [at(1, 0), at(19, 6)] {
+    expect played.place_post(place)
+    claps = played.posts[played.posts.size - 1].trace.claps()
+    played.set_arcs(played.posts.size - 1, claps.filter(clap => is_selected[clap.first % 8]))
+  }
+
+  played.set_sketch(Figure.of(storm.bolt().stretches[1..] + [line(4, 11, 16, 0)]))
+  if has_flashed { played.flash() }
+  expect json.decode<Progress>(json.encode(Progress.of(played))).resume() == played
+}
+
 test "saved posts that break the rules are left out" {
   places = [at(10, 5), at(0, 0), at(0, 0), at(1, 0), at(2, 0)]
   saved = Progress {
