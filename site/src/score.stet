@@ -17,16 +17,28 @@ pub type Percent = Int where 0 <= it <= 100
 // bolt.
 pub data Score { found: Percent, on_target: Percent }
 
-pub fn Score.points(self) -> Percent { @found * @on_target / 100 }
+pub fn Score.points(self) -> Percent {
+  // One half can't make up for the other.
+  claim result <= min(@found, @on_target)
+  claim (result == 100) == (@found == 100 and @on_target == 100)
+
+  @found * @on_target / 100
+}
 
 pub fn of(sketch: Figure, bolt: Figure) -> Score {
   claim if sketch.is_empty() { result.points() == 0 }
+  claim result.found == nearness(spots_of(bolt), spots_of(sketch))
+  claim result.on_target == nearness(spots_of(sketch), spots_of(bolt))
 
   (drawn, real) = (spots_of(sketch), spots_of(bolt))
   Score { found: nearness(real, drawn), on_target: nearness(drawn, real) }
 }
 
 fn spots_of(figure: Figure) -> List<Spot> {
+  claim every spot: Spot {
+    result.has(spot) == any link in figure.links { spots_along(link, 10).has(spot) }
+  }
+
   figure.links.flat_map(link => spots_along(link, meters_per_spot))
 }
 
@@ -34,6 +46,9 @@ fn spots_of(figure: Figure) -> List<Spot> {
 fn nearness(spots: [Spot], targets: [Spot]) -> Percent {
   claim (result == 100) == (not spots.is_empty() and spots.all(spot => targets.has(spot)))
   claim if targets.is_empty() { result == 0 }
+  claim if not spots.is_empty() {
+    result == spots.sum(spot => 15_000 - gap(spot, targets)) * 100 / (spots.size * 15_000)
+  }
 
   if spots.is_empty() { return 0 }
   var total = 0
@@ -41,15 +56,25 @@ fn nearness(spots: [Spot], targets: [Spot]) -> Percent {
   total * 100 / (spots.size * reach_cm)
 }
 
+spec fn is_nearer_than(cm: Int, spot: Spot, target: Spot) -> Bool {
+  (across, up) = (target.x - spot.x, target.y - spot.y)
+  across * across + up * up < cm * cm
+}
+
 // The distance to the nearest target in centimeters, or `reach_cm` if none is within reach.
 fn gap(spot: Spot, targets: [Spot]) -> Int {
   claim 0 <= result <= reach_cm
   claim (result == 0) == targets.has(spot)
   claim if targets.is_empty() { result == reach_cm }
+  claim every target in targets { not is_nearer_than(result, spot, target) }
+  claim result == reach_cm or any target in targets { is_nearer_than(result + 1, spot, target) }
 
   var least = reach_cm * reach_cm
   for i, target in targets {
     invariant 0 <= least <= reach_cm * reach_cm and (least == 0) == targets[..i].has(spot)
+    invariant every earlier in targets[..i] { least <= squared_distance(spot, earlier) }
+    invariant least == reach_cm * reach_cm
+      or any earlier in targets[..i] { least == squared_distance(spot, earlier) }
 
     least = min(least, squared_distance(spot, target))
   }
