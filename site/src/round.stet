@@ -112,6 +112,9 @@ pub fn Round.revealed_bolt(self) -> Figure? {
 
 pub fn Round.score(self) -> Score? {
   claim if @has_flashed { result == score.of(@sketch, @bolt) } else { result is none }
+  claim if result is some(scored) and not @bolt.is_empty() {
+    (scored.points() == 100) == (@sketch == @bolt)
+  }
 
   score.of(@sketch, try @revealed_bolt())
 }

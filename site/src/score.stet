@@ -1,6 +1,7 @@
 // A sketch is scored by distance, both ways. A sketch that leaves out a branch is far from some of
 // the bolt, and one that scribbles over everything is mostly far from the bolt itself.
 import ./figure { Figure }
+import ./signature
 import ./stretch { Stretch }
 import ./travel { Spot, spots_along, squared_distance }
 
@@ -30,14 +31,38 @@ pub fn of(sketch: Figure, bolt: Figure) -> Score {
   claim result.found == nearness(spots_of(bolt), spots_of(sketch))
   claim result.on_target == nearness(spots_of(sketch), spots_of(bolt))
 
+  // Nothing but the bolt itself scores 100, and that always does.
+  claim if sketch.is_in_cloud() and bolt.is_in_cloud() and not bolt.is_empty() {
+    (result.points() == 100) == (sketch == bolt)
+  }
+
+  claim if sketch.is_in_cloud()
+      and bolt.is_in_cloud()
+      and not bolt.is_empty()
+      and not sketch.is_empty() {
+    (result.found == 100) == is_part_of(bolt, sketch)
+      and (result.on_target == 100) == is_part_of(sketch, bolt)
+  }
+
   (drawn, real) = (spots_of(sketch), spots_of(bolt))
+  proof spots_show_links(sketch, drawn, bolt, real)
+  proof spots_show_links(bolt, real, sketch, drawn)
+  proof parts_of_each_other(sketch, bolt)
   Score { found: nearness(real, drawn), on_target: nearness(drawn, real) }
 }
 
-fn spots_of(figure: Figure) -> List<Spot> {
-  claim every spot: Spot {
-    result.has(spot) == any link in figure.links { spots_along(link, 10).has(spot) }
+spec fn is_part_of(one: Figure, other: Figure) -> Bool {
+  every link in one.links { other.links.has(link) }
+}
+
+spec fn are_spots_of(spots: [Spot], figure: Figure) -> Bool {
+  every spot: Spot {
+    spots.has(spot) == any link in figure.links { spots_along(link, 10).has(spot) }
   }
+}
+
+fn spots_of(figure: Figure) -> List<Spot> {
+  claim are_spots_of(result, figure)
 
   figure.links.flat_map(link => spots_along(link, meters_per_spot))
 }
@@ -80,6 +105,43 @@ fn gap(spot: Spot, targets: [Spot]) -> Int {
   }
 
   least.isqrt()
+}
+
+// A figure's spots are all another's just when its links are.
+proof fn spots_show_links(one: Figure, its_spots: [Spot], other: Figure, other_spots: [Spot]) {
+  require are_spots_of(its_spots, one) and are_spots_of(other_spots, other)
+
+  claim its_spots.is_empty() == one.is_empty()
+  claim if one.is_in_cloud() and other.is_in_cloud() {
+    its_spots.all(spot => other_spots.has(spot)) == is_part_of(one, other)
+  }
+
+  if not its_spots.is_empty() { prove its_spots.has(its_spots[0]) }
+  if not one.is_empty() {
+    signature.has_spots(one.links[0])
+    prove its_spots.has(spots_along(one.links[0], 10)[0])
+  }
+
+  if one.is_in_cloud() and other.is_in_cloud() and its_spots.all(spot => other_spots.has(spot)) {
+    prove every link in one.links { other.links.has(link) } by {
+      signature.has_spots(link)
+      spec first = spots_along(link, 10)[0]
+      prove its_spots.has(first) and other_spots.has(first)
+      prove every rival in other.links {
+        if spots_along(rival, 10).has(first) { rival == link }
+      } by {
+        signature.first_spot_is_its_own(link, rival)
+      }
+    }
+  }
+}
+
+proof fn parts_of_each_other(one: Figure, other: Figure) {
+  claim (is_part_of(one, other) and is_part_of(other, one)) == (one == other)
+
+  if is_part_of(one, other) and is_part_of(other, one) {
+    same_members_sorted(one.links, other.links, (a, b) => a < b)
+  }
 }
 
 // The same lines get the same score, in any order, from either end, and however often repeated.

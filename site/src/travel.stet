@@ -68,11 +68,16 @@ proof fn squares_keep_order(less: Int, more: Int) {
   claim less * less <= more * more
 }
 
-// Whether a spot is within a centimeter of being `parts` out of `whole` along a stretch.
+// Whether a spot is `parts` out of `whole` along a stretch, in whole centimeters from its start.
 pub spec fn is_part_way(spot: Spot, line: Stretch, parts: Int, whole: Int) -> Bool {
-  x = 10_000 * (line.from.x * (whole - parts) + line.to.x * parts)
-  y = 10_000 * (line.from.y * (whole - parts) + line.to.y * parts)
-  -whole < spot.x * whole - x < whole and -whole < spot.y * whole - y < whole
+  is_quotient(spot.x - 10_000 * line.from.x, 10_000 * line.across() * parts, whole)
+    and is_quotient(spot.y - 10_000 * line.from.y, 10_000 * line.up() * parts, whole)
+}
+
+// It's rounded toward zero.
+pub spec fn is_quotient(value: Int, total: Int, divisor: Int) -> Bool {
+  left_over = total - value * divisor
+  if total >= 0 { 0 <= left_over < divisor } else { -divisor < left_over <= 0 }
 }
 
 pub fn squared_distance(one: Spot, other: Spot) -> Int {
