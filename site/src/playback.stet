@@ -30,6 +30,8 @@ pub action play(chosen: Recording, trace: Trace, post: Point) {
     @ticks = (now - start) / F64(ms_per_tick)
   }
 
+  // If the audio has been suspended, the rest would otherwise sound whenever that's resumed.
+  Speaker.stop()
   @recording = none
 }
 

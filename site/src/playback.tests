@@ -37,6 +37,16 @@ test "the ring and the playhead move at the speed of sound, and go when the thun
   expect tab.count(css(".ring")) == 0 and tab.count(css(".playhead")) == 0
 }
 
+test "the sound is stopped when its ring goes, and no sooner" with Speaker = FakeSpeaker {} {
+  // The last of this thunder arrives at 4.35 s, and it dies away for 1.2 s more.
+  tab = open_tab("/?storm=spark-1")
+  click_at(tab, 1, 0)
+  wait(5400ms)
+  expect tab.count(css(".ring")) == 1 and Speaker.stop.calls.is_empty()
+  wait(300ms)
+  expect tab.count(css(".ring")) == 0 and Speaker.stop.calls.size == 1
+}
+
 test "only one thunder plays at a time, and its button stops it" {
   tab = open_tab("/?storm=spark-1")
   click_at(tab, 1, 0)
