@@ -11,11 +11,16 @@ import ./game
 import ./help { Help }
 import ./lessons { Lessons }
 import ./playback
+import ./round { Round }
 import ./sky { Sky }
 import ./speaker { Speaker, WebAudio }
+import ./storm { Storm }
 import ./storms { LevelPicker, StormButtons, WhatNext }
 import ./toolbar { Toolbar }
 import ./traces { TraceCard }
+
+// A round keeps its bolt to itself until the flash, so nothing else may grow one from its storm.
+claim never uses Storm.bolt except [Round.new]
 
 with Speaker = WebAudio {}
 
