@@ -91,8 +91,14 @@ pub fn Trace.claps(self) -> List<Clap> {
 
 // How much of two traces is the same, as a percentage. It's 100 only if all of it is.
 pub fn Trace.likeness(self, other: Trace) -> Int {
+  spec are_sounds = @levels.all(level => level >= 0) and other.levels.all(level => level >= 0)
+  claim if are_sounds { 0 <= result <= 100 and (result == 100) == (self == other) }
+
   var shared = 0, total = 0
   for tick in 0..tick_count {
+    invariant if are_sounds { 0 <= shared <= total }
+    invariant (shared == total) == (@levels[..tick] == other.levels[..tick]) and shared <= total
+
     shared += min(@levels[tick], other.levels[tick])
     total += max(@levels[tick], other.levels[tick])
   }
