@@ -78,6 +78,15 @@ pub fn Trace.claps(self) -> List<Clap> {
 
   var claps = List<Clap>()
   for tick in 0..tick_count {
+    invariant every clap in claps { clap.first <= clap.last < tick }
+    invariant every later in 0..claps.size {
+      every earlier in 0..later { claps[earlier].last + 2 < claps[later].first }
+    }
+
+    invariant every done in 0..tick {
+      if @is_loud(done) { claps.any(clap => clap.covers(done)) }
+    }
+
     if not @is_loud(tick) { continue }
     if claps.last() is some(latest) and tick - latest.last <= widest_gap {
       claps[claps.size - 1].last = tick
