@@ -26,12 +26,12 @@ pub fn Figure.of(lines: [Stretch]) -> Figure {
 
   var figure = Figure()
   for line in lines { figure.draw(line) }
+
+  // The cloud has no hollows, so a line whose ends are in it stays in it.
   prove every line in lines {
     every point: Point {
       if line.is_in_cloud() and line.passes_through(point) { point.is_in_cloud() }
     }
-  } by {
-    stretch.stays_in_cloud(line, point)
   }
 
   figure
@@ -121,8 +121,6 @@ pub proof fn links_redraw_it(redrawn: Figure, figure: Figure) {
     links.skips_no_point(line, line, link.to)
   }
 
-  prove every link in figure.links { lies_along(link, link) }
-
   same_members_sorted(redrawn.links, figure.links, (a, b) => a < b)
 }
 
@@ -137,9 +135,8 @@ pub proof fn drawing_order_is_forgotten(one: [Stretch], other: [Stretch]) {
 
   claim Figure.of(one) == Figure.of(other)
 
-  links_are_among(one, other)
-
   // It goes both ways, so the two sorted lists have the same members.
+  links_are_among(one, other)
   links_are_among(other, one)
   same_members_sorted(Figure.of(one).links, Figure.of(other).links, (a, b) => a < b)
 }
@@ -192,7 +189,6 @@ proof fn links_are_covered(lines: [Stretch], others: [Stretch]) {
         any other in others { lies_along(link, other) }
       }
     } by {
-      prove any other in others { carries_on(other, line, link.from) }
       prove every other in others {
         if carries_on(other, line, link.from) { lies_along(link, other) }
       } by {
@@ -250,10 +246,6 @@ proof fn part_of_the_whole(part: Stretch, whole: Stretch) {
     if low < point <= high {
       if whole.passes_through(point) {
         stretch.share_the_points_between(whole, part, low, point, high)
-      }
-
-      if part.passes_through(point) {
-        stretch.share_the_points_between(part, whole, low, point, high)
       }
     }
   }

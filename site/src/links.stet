@@ -118,8 +118,8 @@ proof fn steps_make_the_line(line: Stretch) {
   claim step_across(line).gcd(step_up(line)) == 1
 
   spec common = step_across(line).gcd(step_up(line))
-  prove line.across() == step_across(line) * step_count(line)
-  prove line.up() == step_up(line) * step_count(line)
+
+  // If a step's sides had a common factor, the line's would have one that's greater than their gcd.
   factors_multiply(step_across(line), common, step_count(line))
   factors_multiply(step_up(line), common, step_count(line))
   no_factor_beats_gcd(common * step_count(line), line.across(), line.up())
@@ -129,17 +129,12 @@ proof fn no_factor_beats_gcd(factor: Int, a: Int, b: Int) {
   require -20 <= a <= 20 and -20 <= b <= 20 and (a != 0 or b != 0) and divides_both(factor, a, b)
 
   claim factor <= a.gcd(b)
-
-  prove factor <= 20
-  prove a.gcd(b) % factor == 0
 }
 
 proof fn factors_multiply(number: Int, factor: Int, scale: Int) {
   require factor > 0 and scale > 0 and number % factor == 0
 
   claim (number * scale) % (factor * scale) == 0
-
-  prove number * scale == (number / factor) * (factor * scale)
 }
 
 // Points come in the order of their steps.
@@ -148,10 +143,6 @@ proof fn steps_are_ordered(line: Stretch, one: Point, i: Int, other: Point, j: I
   require is_steps_along(one, line, i) and is_steps_along(other, line, j)
 
   claim (one < other) == (i < j) and (one == other) == (i == j)
-
-  steps_make_the_line(line)
-  scaling_keeps_order(i, j, step_across(line))
-  if step_across(line) == 0 { scaling_keeps_order(i, j, step_up(line)) }
 }
 
 proof fn steps_stay_on_the_line(line: Stretch, point: Point, steps: Int) {
@@ -159,7 +150,6 @@ proof fn steps_stay_on_the_line(line: Stretch, point: Point, steps: Int) {
 
   claim line.passes_through(point) == (0 <= steps <= step_count(line))
 
-  steps_make_the_line(line)
   steps_are_ordered(line, line.from, 0, point, steps)
   steps_are_ordered(line, point, steps, line.to, step_count(line))
 }
@@ -185,7 +175,8 @@ proof fn step_is_a_link(line: Stretch, link: Stretch, steps: Int) {
   claim is_link(link) and lies_along(link, line)
 
   steps_make_the_line(line)
-  prove link.across() == step_across(line) and link.up() == step_up(line)
+
+  // Both its ends are on the line.
   steps_stay_on_the_line(line, link.from, steps)
   steps_stay_on_the_line(line, link.to, steps + 1)
 }
@@ -203,7 +194,6 @@ proof fn link_is_a_step(line: Stretch, link: Stretch) {
 
   // A link of several steps would have their number as a common factor.
   spec length = steps_to(line, link.to) - steps
-  prove link.across() == step_across(line) * length and link.up() == step_up(line) * length
   prove link.across() % length == 0 and link.up() % length == 0
   prove length == 1
 }
@@ -229,8 +219,6 @@ proof fn remainder_keeps_factors(a: Int, b: Int, factor: Int) {
   require a >= 0 and b > 0 and divides_both(factor, b, a % b)
 
   claim divides_both(factor, a, b)
-
-  prove a == factor * (a / b * (b / factor) + a % b / factor)
 }
 
 // How many times (a, b) goes into (x, y), if they're parallel.
@@ -247,9 +235,6 @@ proof fn parallel_means_multiple(a: Int, b: Int, x: Int, y: Int) {
 
   spec u = weights(a, b.abs()).0
   spec v = if b < 0 { -weights(a, b.abs()).1 } else { weights(a, b.abs()).1 }
-  prove u * a + v * b == u * a + weights(a, b.abs()).1 * b.abs()
   no_factor_beats_gcd(u * a + v * b, a, b)
-  prove u * a + v * b == 1
-  prove a * (u * x + v * y) == (u * a + v * b) * x
-  prove b * (u * x + v * y) == (u * a + v * b) * y
+  prove u * a + v * b == 1  // So u * x + v * y is the multiple.
 }

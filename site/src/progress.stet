@@ -44,7 +44,6 @@ pub fn Progress.resume(self) -> Round {
 
   var resumed = Round(@storm)
   for i, post in @posts {
-    invariant resumed.storm == @storm and not resumed.has_flashed
     invariant if @has_legal_posts() { are_restored(resumed.posts, @posts[..i]) }
 
     if resumed.place_post(post.place) { resumed.set_arcs(resumed.posts.size - 1, post.arcs) }
@@ -60,8 +59,6 @@ pub proof fn nothing_is_lost(played: Round) {
   claim if Progress.of(played) returns saved {
     if saved.resume() returns resumed { resumed == played }
   }
-
-  prove played.sketch.links.filter(line => line.is_in_cloud()) == played.sketch.links
 
   figure.links_redraw_it(Progress.of(played).resume().sketch, played.sketch)
 }

@@ -117,14 +117,10 @@ proof fn spots_show_links(one: Figure, its_spots: [Spot], other: Figure, other_s
   }
 
   if not its_spots.is_empty() { prove its_spots.has(its_spots[0]) }
-  if not one.is_empty() {
-    signature.has_spots(one.links[0])
-    prove its_spots.has(spots_along(one.links[0], 10)[0])
-  }
+  if not one.is_empty() { prove its_spots.has(spots_along(one.links[0], 10)[0]) }
 
   if one.is_in_cloud() and other.is_in_cloud() and its_spots.all(spot => other_spots.has(spot)) {
     prove every link in one.links { other.links.has(link) } by {
-      signature.has_spots(link)
       spec first = spots_along(link, 10)[0]
       prove its_spots.has(first) and other_spots.has(first)
       prove every rival in other.links {

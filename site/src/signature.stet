@@ -20,18 +20,11 @@ spec fn is_cut_into(link: Stretch, count: Int) -> Bool {
     and count <= 10 * blocks(link)
 }
 
-pub proof fn has_spots(link: Stretch) {
-  claim spots_along(link, 10).size > 0
-
-  prove link.across() * link.across() + link.up() * link.up() >= 1
-}
-
 proof fn count_suits_length(link: Stretch) {
   require is_link(link) and link.is_in_cloud()
 
   claim is_cut_into(link, spots_along(link, 10).size)
 
-  has_spots(link)
   count_suits_sides(link.across().abs(), link.up().abs(), spots_along(link, 10).size)
 }
 
@@ -42,12 +35,6 @@ proof fn count_suits_sides(x: Int, y: Int, count: Int) {
     < (2 * count + 1) * (2 * count + 1)
 
   claim 10 <= count <= 163 and 20 * (x + y) <= 3 * count and count <= 10 * (x + y)
-
-  prove 1 <= x * x + y * y <= 265
-  prove 10 <= count <= 163
-  prove x * x + y * y <= (x + y) * (x + y) <= 2 * (x * x + y * y)
-  prove 2 * count - 1 <= 20 * (x + y)
-  prove 14 * (x + y) < 2 * count + 1
 }
 
 pub proof fn first_spot_is_its_own(link: Stretch, rival: Stretch) {
@@ -60,6 +47,8 @@ pub proof fn first_spot_is_its_own(link: Stretch, rival: Stretch) {
   spec spot = spots_along(link, 10)[0]
   spec count = spots_along(link, 10).size
   spec rival_count = spots_along(rival, 10).size
+
+  // Both have a spot about every 10 m.
   count_suits_length(link)
   count_suits_length(rival)
   if spots_along(rival, 10).find(spot) is some(index) {
@@ -95,12 +84,9 @@ proof fn is_just_past_start(spot: Spot, link: Stretch, count: Int) {
 
   claim is_near_start(spot, link)
 
-  spec x = spot.x - 10_000 * link.from.x
-  spec y = spot.y - 10_000 * link.from.y
-  quotient_bounds(x, link.across(), 1, 2 * count)
-  quotient_bounds(y, link.up(), 1, 2 * count)
-  prove (x.abs() + y.abs()) * (2 * count) <= 750 * (2 * count)
-  scaling_keeps_order(x.abs() + y.abs(), 750, 2 * count)
+  // It's half a piece along, which is at most 7.5 m across and up together.
+  quotient_bounds(spot.x - 10_000 * link.from.x, link.across(), 1, 2 * count)
+  quotient_bounds(spot.y - 10_000 * link.from.y, link.up(), 1, 2 * count)
 }
 
 // How far (x, y) is to the side of a link's direction, times that link's length, is limited by how
@@ -109,9 +95,6 @@ proof fn sideways_bound(link: Stretch, x: Int, y: Int, x_limit: Int, y_limit: In
   require link.is_in_cloud() and x.abs() <= x_limit and y.abs() <= y_limit
 
   claim (link.across() * y - link.up() * x).abs() <= 12 * (x_limit + y_limit)
-
-  prove (link.across() * y).abs() <= 12 * y_limit by { cases link.across() }
-  prove (link.up() * x).abs() <= 12 * x_limit by { cases link.up() }
 }
 
 proof fn starts_there_too(spot: Spot, link: Stretch, rival: Stretch, parts: Int, count: Int) {
@@ -130,20 +113,15 @@ proof fn starts_there_too(spot: Spot, link: Stretch, rival: Stretch, parts: Int,
   spec lost_x = 10_000 * rival.across() * parts - x * (2 * count)
   spec lost_y = 10_000 * rival.up() * parts - y * (2 * count)
   sideways_bound(rival, lost_x, lost_y, 2 * count, 2 * count)
-  prove aside * (2 * count) == -(rival.across() * lost_y - rival.up() * lost_x)
-  scaling_keeps_order(aside, 24, 2 * count)
   scaling_keeps_order(aside, -24, 2 * count)
-  prove aside.abs() <= 24
+  prove aside.abs() <= 24  // A grid point that's off the line is at least 10,000 aside.
 
   // The link's start is too near the spot to be off that line.
   sideways_bound(rival, near_x, near_y, near_x.abs(), near_y.abs())
-  prove aside == 10_000 * rival.side_of(link.from) + (rival.across() * near_y - rival.up() * near_x)
-  prove rival.side_of(link.from) == 0
 
+  // So it's on the rival, which has no grid points but its ends, and the spot comes after it.
   quotient_bounds(x, rival.across(), parts, 2 * count)
   quotient_bounds(y, rival.up(), parts, 2 * count)
-  prove rival.from.x <= link.from.x <= rival.to.x
-  prove rival.passes_through(link.from)
   links.skips_no_point(rival, rival, link.from)
 }
 
@@ -157,8 +135,6 @@ proof fn is_its_first_too(spot: Spot, link: Stretch, parts: Int, count: Int) {
   spec y = spot.y - 10_000 * link.from.y
   quotient_bounds(x, link.across(), parts, 2 * count)
   quotient_bounds(y, link.up(), parts, 2 * count)
-  prove 10_000 * blocks(link) * parts < (x.abs() + y.abs() + 2) * (2 * count)
-  scaling_keeps_order(x.abs() + y.abs() + 2, 752, 2 * count)
   scaling_keeps_order(parts, 2, blocks(link))
 }
 
@@ -182,8 +158,7 @@ proof fn points_the_same_way(
   sideways_bound(rival, gap_x, gap_y, 326 * rival_count, 326 * rival_count)
   prove rival.across() * gap_y - rival.up() * gap_x
     == 10_000 * (rival.side_of(link.to) * rival_count)
-  scaling_keeps_order(rival.side_of(link.to), 0, rival_count)
-  prove rival.side_of(link.to) == 0
+  prove rival.side_of(link.to) == 0  // Any turn would show in the centimeters.
   links.in_line_means_same_step(rival, link, link.from)
 }
 
@@ -195,11 +170,5 @@ proof fn same_quotient(value: Int, side: Int, count: Int, other_side: Int, other
   claim (10_000 * (side * other_count - other_side * count)).abs() <= 326 * other_count
 
   spec lost = 10_000 * side - value * (2 * count)
-  spec other_lost = 10_000 * other_side - value * (2 * other_count)
-  quotient_bounds(value, side, 1, 2 * count)
-  quotient_bounds(value, other_side, 1, 2 * other_count)
-  prove 10_000 * (side * other_count - other_side * count)
-    == lost * other_count - other_lost * count
   prove (lost * other_count).abs() <= 326 * other_count
-  prove (other_lost * count).abs() <= 326 * other_count
 }

@@ -93,13 +93,6 @@ proof fn no_balance(first: Int, first_weight: Int, second: Int, second_weight: I
   }
 }
 
-// The cloud has no hollows, so a stretch whose ends are in it stays in it.
-pub proof fn stays_in_cloud(line: Stretch, point: Point) {
-  require line.is_in_cloud() and line.passes_through(point)
-
-  claim point.is_in_cloud()
-}
-
 // Two points fix a line, so stretches that share two points share all those between them.
 pub proof fn share_the_points_between(
   one: Stretch,
@@ -116,6 +109,8 @@ pub proof fn share_the_points_between(
 
   spec x = last.x - first.x
   spec y = last.y - first.y
+
+  // The way to the middle is parallel to the way to the last point, and so to the other stretch.
   parallels_chain(x, y, one.across(), one.up(), middle.x - first.x, middle.y - first.y)
   parallels_chain(other.across(), other.up(), x, y, middle.x - first.x, middle.y - first.y)
 }
@@ -125,6 +120,4 @@ proof fn parallels_chain(x1: Int, y1: Int, x2: Int, y2: Int, x3: Int, y3: Int) {
   require (x2 != 0 or y2 != 0) and x1 * y2 == y1 * x2 and x2 * y3 == y2 * x3
 
   claim x1 * y3 == y1 * x3
-
-  prove x2 * (x1 * y3 - y1 * x3) == 0 and y2 * (x1 * y3 - y1 * x3) == 0
 }

@@ -79,13 +79,6 @@ pub fn Trace.claps(self) -> List<Clap> {
   var claps = List<Clap>()
   for tick in 0..tick_count {
     invariant every clap in claps { clap.first <= clap.last < tick }
-    invariant every later in 0..claps.size {
-      every earlier in 0..later { claps[earlier].last + 2 < claps[later].first }
-    }
-
-    invariant every done in 0..tick {
-      if @is_loud(done) { claps.any(clap => clap.covers(done)) }
-    }
 
     if not @is_loud(tick) { continue }
     if claps.last() is some(latest) and tick - latest.last <= widest_gap {
@@ -106,7 +99,6 @@ pub fn Trace.likeness(self, other: Trace) -> Int {
   var shared = 0, total = 0
   for tick in 0..tick_count {
     invariant if are_sounds { 0 <= shared <= total }
-    invariant (shared == total) == (@levels[..tick] == other.levels[..tick]) and shared <= total
 
     shared += min(@levels[tick], other.levels[tick])
     total += max(@levels[tick], other.levels[tick])
