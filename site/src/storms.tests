@@ -1,8 +1,8 @@
 import test_tabs { css, open_tab }
 import ./figure { Figure }
 import ./frame
-import ./storm { Storm }
 import ./player { click_at, drag_line, draw_first_spark, place_three_posts, sketch }
+import ./storm { Storm }
 
 with test_tabs
 

@@ -1,5 +1,8 @@
 import test_tabs { css, open_tab }
+import ./figure { Figure }
 import ./player { click_at, drag_line, draw_first_spark, number, place_three_posts, point_to }
+import ./shapes { at }
+import ./storm { Storm }
 
 with test_tabs
 
@@ -26,6 +29,23 @@ test "selecting a clap draws an arc at its distance, and selecting it again take
   expect tab.attribute("Post A's clap at 1.46 s, 502 m", "aria-pressed") == "true"
   tab.click("Post A's clap at 1.46 s, 502 m")
   expect tab.count(css(".arc")) == 0
+}
+
+test "a long clap's arc covers the distances from its first tick to its last" {
+  tab = open_tab("/?storm=tempest-1")
+  click_at(tab, 1, 0)
+  tab.click("All arcs of post A")
+  bolt = Figure.of(Storm { level: :tempest, number: 1 }.bolt().stretches)
+  claps = thunder.hear(bolt, at(1, 0)).claps()
+  expect tab.count(css(".arc")) == claps.size and claps.any(clap => clap.last > clap.first + 1)
+
+  // Sound goes 8.575 m in a tick, which is 3.43 units.
+  for i, clap in claps {
+    arc = ".arc:nth-of-type({i + 1})"
+    (radius, width) = (number(tab, arc, "r"), number(tab, arc, "stroke-width"))
+    expect (radius - width / 2.0).is_near(3.43 * F64(clap.first), 0.01)
+    expect (radius + width / 2.0).is_near(3.43 * F64(clap.last + 1), 0.01)
+  }
 }
 
 test "a clap's pin is over its spike, and the seconds are where they belong" {
@@ -56,6 +76,18 @@ test "the kinks light up once every post's arcs are drawn" {
 
   tab.click("All arcs of post A")
   expect tab.count(css(".post-0 .arc")) == 0 and tab.count(css(".unanimous")) == 0
+}
+
+test "a Supercell's kinks light up with the arcs of just its two posts" {
+  tab = open_tab("/?storm=supercell-1")
+  click_at(tab, 1, 0)
+  click_at(tab, 19, 0)
+  for post in ["A", "B"] { tab.click("All arcs of post {post}") }
+  expect tab.count(css(".crossing")) == tab.count(css(".unanimous"))
+  for part in Storm { level: :supercell, number: 1 }.bolt().stretches {
+    expect tab.count(css(".unanimous[cx='{40 + 40 * part.to.x}'][cy='{610 - 40 * part.to.y}']"))
+      == 1
+  }
 }
 
 test "the sketch's trace is mirrored under the strike's, and matches it when the sketch is right" {
