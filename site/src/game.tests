@@ -29,6 +29,16 @@ test "a link to another storm starts afresh, and two tabs keep their own rounds"
   expect sketch(tab) == "" and tab.is_visible("8 stretches and 2 forks, from top to ground")
 }
 
+test "Back from another storm's link finds the round as it was left" {
+  tab = open_tab("/?storm=spark-1")
+  click_at(tab, 1, 0)
+  drag_line(tab, 5, 5, 6, 3)
+  tab.visit(each("/?storm=squall-2", "/"))
+  tab.back()
+  expect tab.address() == "/?storm=spark-1"
+  expect sketch(tab) == "M240 410L280 490" and tab.texts(css("#posts .mast")) == ["A"]
+}
+
 test "the page opens even if what was saved is damaged" {
   tab = open_blank_tab()
   tab.store(:session, "round", `{"storm": 7}`)
