@@ -1,4 +1,5 @@
-import test_tabs { css, open_blank_tab, open_tab }
+import random
+import test_tabs { BrowserTab, css, open_blank_tab, open_tab }
 import ./player { click_at, drag_line, sketch }
 
 with test_tabs
@@ -53,4 +54,48 @@ test "a muted page stays muted" {
   tab.press("m")
   tab.reload()
   expect tab.attribute("Mute", "aria-pressed") == "true"
+}
+
+type Move = place_post | draw | flash | follow_link | back | reload | new_storm
+
+const addresses: List<Text> = ["/?storm=spark-1", "/?storm=spark-2", "/?storm=squall-1", "/"]
+
+// All that the player has made of the round that's showing.
+fn work_shown(tab: BrowserTab) -> (Int, Text, List<Text>) {
+  (tab.count(css("#posts .mast")), sketch(tab), tab.texts(css(".points strong")))
+}
+
+test "wherever a tab goes, each storm's round lasts until the player gives it up" {
+  set_time_limit(120s)
+  var rng = random.new(each(1..=3))
+  tab = open_tab(addresses[0])
+  untouched = work_shown(tab)
+  var work = Map<Text, (Int, Text, List<Text>)>(), steps_back = 0
+  for _ in 0..50 {
+    here = tab.address()
+    move = Move.all[rng.below(Move.all.size)]
+    match move {
+      :place_post => click_at(tab, 1, rng.below(12))
+      :draw => drag_line(tab, 5, rng.below(12), 9, rng.below(12))
+      :flash => if tab.count(css("button.flash:enabled")) == 1 { tab.click("See the flash") }
+      :follow_link => {
+        address = addresses[rng.below(addresses.size)]
+        if address != here { steps_back += 1 }
+        tab.visit(address)
+      }
+      :back => if steps_back > 0 {
+        steps_back -= 1
+        tab.back()
+      }
+      :reload => tab.reload()
+      :new_storm => {
+        tab.click("New storm")
+        if tab.is_visible("Leave it") { tab.click("Leave it") }
+        work[here] = untouched
+      }
+    }
+
+    if move is :place_post | :draw | :flash { work[here] = work_shown(tab) }
+    expect work_shown(tab) == (work.get(tab.address()) else untouched)
+  }
 }
