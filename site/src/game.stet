@@ -8,12 +8,16 @@ import ./grid { Point }
 import ./playback
 import ./progress { Progress }
 import ./round { Round }
+import ./rounds { Rounds }
 import ./storm { Level, Storm }
 import ./stretch { Stretch }
 import ./thunder { Clap, hear }
 
-// Each tab keeps its own round, so that two storms can be open at once.
-live saved = storage.slot<Progress?>("round", none, area: :session)
+// A tab that was opened under an earlier release may have its one round here.
+live only_round = storage.slot<Progress?>("round", none, area: :session)
+
+// Each tab keeps its own rounds, so that two tabs never overwrite each other's.
+live saved = storage.slot("rounds", Rounds(@only_round.value), area: :session)
 
 pub var current = opening_round()
 pub var history = undo.History<Figure>.new()
@@ -31,23 +35,23 @@ task name_storm_in_address {
 task save_round {
   restart on @current
 
-  @saved.set(Progress.of(@current))
+  latest = Progress.of(@current)
+  @saved.change(all => all.keep(latest))
 }
 
 fn opening_round() -> Round {
   chosen = storm.named(router.query("storm") else "") else random_storm(:spark)
-  if @saved.value is some(earlier) and earlier.storm == chosen {
-    earlier.resume()
-  } else {
-    Round(chosen)
-  }
+  if @saved.value.at(chosen) is some(earlier) { earlier.resume() } else { Round(chosen) }
 }
 
 fn random_storm(level: Level) -> Storm {
   Storm { level, number: 1 + Random.below(storm.last_number) }
 }
 
+// Gives up the round that's being played, for a new one.
 pub fn start(level: Level) {
+  given_up = @current.storm
+  @saved.change(all => all.forget(given_up))
   playback.stop()
   @history.clear()
   @current = Round(random_storm(level))

@@ -43,10 +43,22 @@ test "Back from another storm's link finds the round as it was left" {
 test "the page opens even if what was saved is damaged" {
   tab = open_blank_tab()
   tab.store(:session, "round", `{"storm": 7}`)
+  tab.store(:session, "rounds", `{"all": [{"storm": 7}]}`)
   tab.store(:local, "bests", `[{"level": "spark", "points": 900}]`)
   tab.visit("/?storm=spark-1")
   expect tab.texts(css(".levels button")) == ["Spark", "Squall", "Tempest", "Supercell"]
   expect tab.is_visible("4 stretches and 1 fork, from top to ground")
+}
+
+test "a round that was saved before a tab could keep several is still there" {
+  tab = open_blank_tab()
+  tab.store(
+    :session,
+    "round",
+    `{"storm": {"level": "spark", "number": 1}, "posts": [], "has_flashed": false, "lines": [{"from": {"x": 5, "y": 5}, "to": {"x": 6, "y": 3}}]}`,
+  )
+  tab.visit("/?storm=spark-1")
+  expect sketch(tab) == "M240 410L280 490"
 }
 
 test "a muted page stays muted" {

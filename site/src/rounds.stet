@@ -1,0 +1,33 @@
+// The rounds that a tab has open, one for each storm. A link can take the tab to another storm at
+// any time, and Back has to find the first as it was left.
+import json { Json }
+import ./progress { Progress }
+import ./storm { Storm }
+
+pub type Rounds { all: List<Progress> }
+pub Rounds is Json
+
+pub fn Rounds.new(first: Progress?) -> Rounds {
+  Rounds { all: if first is some(saved) { [saved] } else { [] } }
+}
+
+pub fn Rounds.at(self, storm: Storm) -> Progress? {
+  claim if result is some(saved) { saved.storm == storm }
+
+  @all.first_where(saved => saved.storm == storm)
+}
+
+pub fn Rounds.keep(edit self, latest: Progress) {
+  claim @at(latest.storm) == latest
+  claim every other: Storm { other == latest.storm or @at(other) == old @at(other) }
+
+  @forget(latest.storm)
+  @all.push(latest)
+}
+
+pub fn Rounds.forget(edit self, storm: Storm) {
+  claim @at(storm) is none
+  claim every other: Storm { other == storm or @at(other) == old @at(other) }
+
+  @all.retain(saved => saved.storm != storm)
+}
