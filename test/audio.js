@@ -1,4 +1,4 @@
-// The steps of audio.py. This runs in the page, and watches its Web Audio without replacing it.
+// Steps for chromium.py. This runs in the page, and watches its Web Audio without replacing it.
 
 // Each sound that the page has started, and where each node has been connected to.
 const sounds = [];

@@ -1,7 +1,7 @@
 #!/usr/bin/env python3
-"""Plays the built page through Chromium's real Web Audio, which a page test can't look into.
+"""Tries the built page on what a page test can't reach: Chromium's real Web Audio, and its real Back.
 
-This serves the site with audio.js added to its page. That has the steps, and posts its verdict back.
+This serves the site with each file of steps in turn added to its page, which posts its verdict back.
 """
 import functools
 import http.server
@@ -16,19 +16,19 @@ import tempfile
 import threading
 
 SECONDS_ALLOWED = 120
+STEPS = ["audio.js", "back.js"]
 
 site = pathlib.Path(os.environ["SITE"])
-steps = pathlib.Path(__file__).with_name("audio.js")
 verdicts = queue.Queue()
 
 
 class Handler(http.server.SimpleHTTPRequestHandler):
     def do_GET(self):
-        if self.path == "/audio.js":
-            self.reply("text/javascript", steps.read_bytes())
+        if self.path == "/steps.js":
+            self.reply("text/javascript", self.server.steps.read_bytes())
         elif self.path.startswith("/?"):
             page = (site / "index.html").read_bytes()
-            self.reply("text/html", page.replace(b"</head>", b'<script src="/audio.js"></script></head>'))
+            self.reply("text/html", page.replace(b"</head>", b'<script src="/steps.js"></script></head>'))
         else:
             super().do_GET()
 
@@ -47,8 +47,9 @@ class Handler(http.server.SimpleHTTPRequestHandler):
         pass
 
 
-def run(chromium, profile):
+def run(chromium, profile, steps):
     server = http.server.ThreadingHTTPServer(("127.0.0.1", 0), functools.partial(Handler, directory=site))
+    server.steps = pathlib.Path(__file__).with_name(steps)
     threading.Thread(target=server.serve_forever, daemon=True).start()
 
     # The steps' clicks aren't a person's, so sound has to be allowed without one.
@@ -79,8 +80,10 @@ if chromium is None:
     pathlib.Path(os.environ["SKIP_FILE"]).write_text("Chromium isn't on the PATH")
     sys.exit(0)
 
-with tempfile.TemporaryDirectory(ignore_cleanup_errors=True) as profile:
-    verdict = run(chromium, profile)
+for steps in STEPS:
+    with tempfile.TemporaryDirectory(ignore_cleanup_errors=True) as profile:
+        verdict = run(chromium, profile, steps)
 
-print(verdict)
-sys.exit(0 if verdict == "passed" else 1)
+    print(f"{steps}: {verdict}")
+    if verdict != "passed":
+        sys.exit(1)

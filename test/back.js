@@ -1,0 +1,55 @@
+// Steps for chromium.py. A browser keeps a page alive for Back, which a page test's tab never does.
+// So a page can wake after a later one in the same tab has played on in its round.
+
+const posts = () => document.querySelectorAll("#posts .mast").length;
+const press = key => document.querySelector("#sky").dispatchEvent(new KeyboardEvent("keydown", { key, bubbles: true }));
+const report = verdict => fetch("/verdict", { method: "POST", body: verdict });
+
+async function until(condition, what) {
+  const deadline = performance.now() + 20_000;
+  while (!condition()) {
+    if (performance.now() > deadline) throw new Error(`expected that ${what}`);
+    await new Promise(resolve => setTimeout(resolve, 10));
+  }
+}
+
+// The first step up goes to row 4.
+async function placePost(row) {
+  const saved = sessionStorage.rounds;
+  for (let reached = 3; reached < row; reached++) press("ArrowUp");
+  press("Enter");
+  await until(() => sessionStorage.rounds !== saved, "a new post is saved");
+}
+
+// What to do each time that a page is shown.
+const steps = [
+  async () => {
+    await placePost(4);
+    location.assign("/?storm=squall-2");
+  },
+  async () => location.assign("/?storm=spark-1"),
+  async () => {
+    await until(() => posts() === 1, "the storm's link finds its round");
+    await placePost(5);
+    history.go(-2);
+  },
+  async wasKeptAlive => {
+    if (!wasKeptAlive) throw new Error("expected that Chromium keeps the first page alive");
+    await until(() => posts() === 2, "the first page takes up the later one's post");
+    await report("passed");
+  },
+];
+
+addEventListener("pageshow", async event => {
+  const step = Number(sessionStorage.step ?? 0);
+  sessionStorage.step = step + 1;
+  try {
+    await until(() => document.querySelector("#sky") && sessionStorage.rounds, "the page opens");
+
+    // To leave a page before it has finished loading would replace it in the history.
+    await new Promise(resolve => setTimeout(resolve, 100));
+    await steps[step](event.persisted);
+  } catch (error) {
+    await report(String(error));
+  }
+});
