@@ -17,7 +17,8 @@ import ./thunder { Clap, hear }
 live only_round = storage.slot<Progress?>("round", none, area: :session)
 
 // Each tab keeps its own rounds, so that two tabs never overwrite each other's.
-live saved = storage.slot("rounds", Rounds(@only_round.value), area: :session)
+live saved =
+  storage.slot("rounds", Rounds(@only_round.value), area: :session, on.outside_change: catch_up())
 
 pub var current = opening_round()
 pub var history = undo.History<Figure>.new()
@@ -44,6 +45,18 @@ fn opening_round() -> Round {
   if @saved.value.at(chosen) is some(earlier) { earlier.resume() } else { Round(chosen) }
 }
 
+// Back may wake this page after a later one in the same tab has played on.
+fn catch_up() {
+  latest = @saved.value.at(@current.storm) else return
+  if latest != Progress.of(@current) { take_up(latest.resume()) }
+}
+
+fn take_up(take next: Round) {
+  playback.stop()
+  @history.clear()
+  @current = next
+}
+
 fn random_storm(level: Level) -> Storm {
   Storm { level, number: 1 + Random.below(storm.last_number) }
 }
@@ -52,9 +65,7 @@ fn random_storm(level: Level) -> Storm {
 pub fn start(level: Level) {
   given_up = @current.storm
   @saved.change(all => all.forget(given_up))
-  playback.stop()
-  @history.clear()
-  @current = Round(random_storm(level))
+  take_up(Round(random_storm(level)))
 }
 
 // Places a post if there's room for one, and plays what the post at that place hears.
