@@ -27,6 +27,15 @@ test "a friend who opens the copied link hears the same strike" {
   expect friend.attribute(css(".heard"), "d") == tab.attribute(css(".heard"), "d")
 }
 
+test "Back from a fragment doesn't leave the last storm's name in the address" {
+  tab = open_tab("/?storm=spark-1")
+  tab.visit("/?storm=spark-1#sky")
+  tab.click("Squall")
+  playing = tab.address()
+  tab.back()
+  expect tab.is_visible("8 stretches and 2 forks, from top to ground") and tab.address() == playing
+}
+
 // storm.tests pins the bolts as native code grows them, and the page grows them in JavaScript.
 test "a link opens the same bolt in the browser, at every level" {
   linked = Storm { level: each(Level.all), number: each(1, 9999) }
