@@ -27,6 +27,8 @@ pub var history = undo.History<Figure>.new()
 pub live own_traces = @current.posts.map(post => hear(@current.sketch, post.place))
 
 // The address always names the storm, so that it can be shared.
+tested claim router.query("storm") == @current.storm.name()
+
 task name_storm_in_address {
   restart on @current.storm
 
