@@ -30,7 +30,7 @@ pub live own_traces = @current.posts.map(post => hear(@current.sketch, post.plac
 tested claim router.query("storm") == @current.storm.name()
 
 task name_storm_in_address {
-  restart on @current.storm
+  restart on @current.storm, router.url
 
   router.replace("?storm={@current.storm.name()}")
 }
