@@ -66,6 +66,15 @@ test "leaving a storm that's under way asks first, and then leaves nothing of it
   expect tab.count(css("#posts .mast, .trace-card, .ring, .anchor")) == 0
 }
 
+// A test's first random storm is always number 2870.
+test "Another Spark isn't the one that's just been seen" {
+  tab = open_tab("/?storm=spark-2870")
+  drag_line(tab, 5, 5, 6, 3)
+  tab.click("See the flash")
+  tab.press_in("Another Spark", "enter")
+  expect tab.address() != "/?storm=spark-2870" and tab.count(css(".bolt")) == 0
+}
+
 test "a level's best score is kept, and a worse one doesn't replace it" {
   tab = open_tab("/?storm=spark-1")
   drag_line(tab, 11, 11, 8, 8)
