@@ -60,7 +60,8 @@ fn take_up(take next: Round) {
 }
 
 fn random_storm(level: Level) -> Storm {
-  Storm { level, number: 1 + Random.below(storm.last_number) }
+  choices = @saved.value.fresh_storms(level)
+  choices[Random.below(choices.size)]
 }
 
 // Gives up the round that's being played, for a new one.

@@ -2,7 +2,7 @@
 // any time, and Back has to find the first as it was left.
 import json { Json }
 import ./progress { Progress }
-import ./storm { Storm }
+import ./storm { Level, Storm, last_number }
 
 pub type Rounds { all: List<Progress> }
 pub Rounds is Json
@@ -30,4 +30,23 @@ pub fn Rounds.forget(edit self, storm: Storm) {
   claim every other: Storm { other == storm or @at(other) == old @at(other) }
 
   @all.retain(saved => saved.storm != storm)
+}
+
+// The storms that a new round may be drawn from. Drawing one that's open would wipe its round.
+pub fn Rounds.fresh_storms(self, level: Level) -> List<Storm> {
+  claim every storm: Storm {
+    result.has(storm) == (storm.level == level and @at(storm) is none)
+  }
+
+  var fresh = List<Storm>()
+  for number in 1..=last_number {
+    invariant every done: Storm {
+      fresh.has(done) == (done.level == level and done.number < number and @at(done) is none)
+    }
+
+    storm = Storm { level, number }
+    fresh.push(storm)
+  }
+
+  fresh
 }
