@@ -67,8 +67,8 @@ fn random_storm(level: Level) -> Storm {
 // Gives up the round that's being played, for a new one.
 pub fn start(level: Level) {
   given_up = @current.storm
-  @saved.change(all => all.forget(given_up))
   take_up(Round(random_storm(level)))
+  @saved.change(all => all.forget(given_up))
 }
 
 // Places a post if there's room for one, and plays what the post at that place hears.

@@ -45,7 +45,7 @@ pub fn Rounds.fresh_storms(self, level: Level) -> List<Storm> {
     }
 
     storm = Storm { level, number }
-    fresh.push(storm)
+    if @at(storm) is none { fresh.push(storm) }
   }
 
   fresh
