@@ -48,6 +48,19 @@ test "a long clap's arc covers the distances from its first tick to its last" {
   }
 }
 
+test "a click on the first spike of a long clap selects that clap, and not its neighbor" {
+  tab = open_tab("/?storm=squall-5")
+  click_at(tab, 1, 4)
+
+  // This clap runs from tick 139 to tick 148.
+  span = chart.span_for(at(1, 4))
+  width = tab.bounding_box(css(".chart")).width
+  tab.point_at(css(".chart"), width * span.percent(139.5) / 100.0, 40.0)
+  tab.pointer_down()
+  tab.pointer_up()
+  expect tab.name_of(css(".clap[aria-pressed=true]")) == "Post A's clap at 3.60 s, 1,235 m"
+}
+
 test "a clap's pin is over its spike, and the seconds are where they belong" {
   tab = open_tab("/?storm=spark-1")
   click_at(tab, 1, 0)
