@@ -28,3 +28,22 @@ test "claps that are close together share the space between them" {
   claps = [Clap { first: 50, last: 50 }, Clap { first: 54, last: 54 }, Clap { first: 80, last: 81 }]
   expect targets(claps).map(it => (it.from, it.to)) == [(45.5, 52.5), (52.5, 59.5), (76.0, 86.0)]
 }
+
+test "each clap's button takes in all of that clap, and none of another's button" (
+  sizes: List<(u8, u8)>,
+) {
+  var claps = List<Clap>(), first = 0
+  for (length, quiet) in sizes {
+    last = first + Int(length) % 25
+    if last >= tick_count { break }
+    claps.push(Clap { first, last })
+    first = last + 3 + Int(quiet) % 15
+  }
+
+  found = targets(claps)
+  expect found.map(target => target.clap) == claps
+  for i, target in found {
+    expect target.from <= F64(target.clap.first) and F64(target.clap.last + 1) <= target.to
+    expect i == 0 or found[i - 1].to <= target.from
+  }
+}
