@@ -41,20 +41,20 @@ pub fn outline(trace: Trace, span: Span) -> Text {
   path + "L{span.end} 0Z"
 }
 
-// A clap is too thin to aim at, so its button also takes some of the quiet on either side.
+// Most claps are too thin to aim at, so a button also takes some of the quiet on either side.
 pub data Target { key clap: Clap, from: F64, to: F64 }
 
-const widest_margin = 5.0
+const half_width = 5.0
 
 pub fn targets(claps: [Clap]) -> List<Target> {
   var found = claps.map(clap => Target {
     clap,
-    from: clap.middle() - widest_margin,
-    to: clap.middle() + widest_margin,
+    from: min(clap.middle() - half_width, F64(clap.first)),
+    to: max(clap.middle() + half_width, F64(clap.last + 1)),
   })
 
   for i in 1..claps.size {
-    halfway = (claps[i - 1].middle() + claps[i].middle()) / 2.0
+    halfway = F64(claps[i - 1].last + 1 + claps[i].first) / 2.0
     found[i - 1].to = min(found[i - 1].to, halfway)
     found[i].from = max(found[i].from, halfway)
   }
