@@ -81,6 +81,14 @@ test "the eraser takes out all that one stroke crosses, and one Undo brings it b
   expect sketch(tab) == all_three
 }
 
+test "a quick stroke of the eraser takes out lines that lie close together" {
+  tab = open_tab("/")
+  for y in [6, 7, 8] { drag_line(tab, 6, 3, 7, y) }
+  tab.click("Erase")
+  drag_line(tab, 4, 4, 12, 4)
+  expect sketch(tab) == ""
+}
+
 test "Undo and Redo step through lines and Clear, and skip a line that added nothing" {
   tab = open_tab("/")
   expect tab.is_disabled("Undo") and tab.is_disabled("Redo") and tab.is_disabled("Clear the sketch")
