@@ -1,4 +1,6 @@
+import random { Rng }
 import test_tabs { BrowserTab, css, open_tab }
+import ./figure { Figure }
 import ./player { click_at, drag_line, point_to, sketch }
 
 with test_tabs
@@ -87,6 +89,50 @@ test "a quick stroke of the eraser takes out lines that lie close together" {
   tab.click("Erase")
   drag_line(tab, 4, 4, 12, 4)
   expect sketch(tab) == ""
+}
+
+fn any_line(edit rng: Rng) -> Stretch {
+  ends = rng.sample(grid.cloud_points, 2)
+  Stretch { from: ends[0], to: ends[1] }
+}
+
+fn straddles(one: Stretch, other: Stretch) -> Bool {
+  other.side_of(one.from) * other.side_of(one.to) < 0
+}
+
+// In cells. Stretches that don't cross are nearest at one of their ends.
+fn gap_from_ends(one: Stretch, other: Stretch) -> F64 {
+  min(
+    other.distance_to(F64(one.from.x), F64(one.from.y)),
+    other.distance_to(F64(one.to.x), F64(one.to.y)),
+  )
+}
+
+test "in any tangle, a stroke of the eraser takes all that it crosses and nothing that it misses" {
+  set_time_limit(120s)
+  var rng = random.new(1)
+  tab = open_tab("/")
+  lines = List.filled_by(16, _ => any_line(edit rng))
+  for line in lines {
+    drag_line(tab, line.from.x, line.from.y, line.to.x, line.to.y)
+  }
+
+  (whole, links) = (sketch(tab), Figure.of(lines).links)
+  tab.click("Erase")
+  for _ in 0..10 {
+    stroke = any_line(edit rng)
+    drag_line(tab, stroke.from.x, stroke.from.y, stroke.to.x, stroke.to.y)
+    left = sketch(tab)
+    for link in links {
+      if straddles(link, stroke) and straddles(stroke, link) {
+        expect not left.contains(frame.path([link]))
+      } else if min(gap_from_ends(link, stroke), gap_from_ends(stroke, link)) > 0.5 {
+        expect left.contains(frame.path([link]))
+      }
+    }
+
+    if left != whole { tab.press("ctrl+z") }
+  }
 }
 
 test "Undo and Redo step through lines and Clear, and skip a line that added nothing" {
