@@ -45,6 +45,18 @@ pub fn Position.toward(self, other: Position, fraction: F64) -> Position {
   Position { x: @x + (other.x - @x) * fraction, y: @y + (other.y - @y) * fraction }
 }
 
+// Whether the straight way from here to `other` cuts through a line.
+pub fn Position.crosses(self, other: Position, line: Stretch) -> Bool {
+  (from, to) = (Position.of(line.from), Position.of(line.to))
+  turn(from, to, self) * turn(from, to, other) < 0.0
+    and turn(self, other, from) * turn(self, other, to) < 0.0
+}
+
+// This is positive if the way through three positions turns left, and negative if it turns right.
+fn turn(first: Position, second: Position, third: Position) -> F64 {
+  (second.x - first.x) * (third.y - first.y) - (second.y - first.y) * (third.x - first.x)
+}
+
 // This stops short of the grid point above the post, so that can still be chosen.
 pub fn Position.is_on_letter_of(self, post: Point) -> Bool {
   (@x - F64(post.x)).abs() < 0.5 and 0.0 < @y - F64(post.y) < 0.97

@@ -79,13 +79,17 @@ pub fn move(event: PointerEvent) {
   @position = here
 }
 
-// A quick stroke is reported in long jumps, so this also tries the places in between.
+// A quick stroke is reported in long jumps, so this takes the links that it has jumped over, and
+// also tries the places in between.
 fn wipe(from: Position, to: Position) {
+  var touched = game.current.sketch.links.filter(link => from.crosses(to, link))
   steps = 1 + (from.distance_to(to) / eraser_radius).to_int_clamped(0, 100)
   for step in 1..=steps {
-    for link in under_eraser(from.toward(to, F64(step) / F64(steps))) {
-      if edit @press is some(press) and not press.wiped.has(link) { press.wiped.push(link) }
-    }
+    touched += under_eraser(from.toward(to, F64(step) / F64(steps)))
+  }
+
+  for link in touched {
+    if edit @press is some(press) and not press.wiped.has(link) { press.wiped.push(link) }
   }
 }
 
