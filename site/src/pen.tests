@@ -23,6 +23,23 @@ test "clicks draw from point to point, until the same point is clicked again" {
   expect sketch(tab) == "M240 410L280 490M280 490L360 530"
 }
 
+// Presses at a place in the sky's picture, and lets go a little way off.
+fn shaky_click(tab: BrowserTab, x: F64, y: F64, slip_x: F64, slip_y: F64) {
+  tab.point_at(sky, x, y)
+  tab.pointer_down()
+  tab.point_at(sky, x + slip_x, y + slip_y)
+  tab.pointer_up()
+}
+
+test "a click that slips toward the next point is still a click" {
+  tab = open_tab("/")
+  click_at(tab, 5, 5)
+
+  // That's from just nearer (6, 3) to just nearer (7, 3).
+  shaky_click(tab, 298.0, 490.0, 4.0, 0.0)
+  expect sketch(tab) == "M240 410L280 490" and tab.count(css(".anchor")) == 1
+}
+
 test "a click outside the cloud, or Escape, ends a line without using up a post" {
   tab = open_tab("/")
   click_at(tab, 5, 5)
