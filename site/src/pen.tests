@@ -40,6 +40,21 @@ test "a click that slips toward the next point is still a click" {
   expect sketch(tab) == "M240 410L280 490" and tab.count(css(".anchor")) == 1
 }
 
+test "anywhere in the sky, a shaky click does just what a steady one does" {
+  set_time_limit(120s)
+  (steady, shaky) = (open_tab("/?storm=spark-1"), open_tab("/?storm=spark-1"))
+  var rng = random.new(1)
+  for _ in 0..25 {
+    (x, y) = (F64(rng.between(40, 840)), F64(rng.between(50, 610)))
+    shaky_click(steady, x, y, 0.0, 0.0)
+    shaky_click(shaky, x, y, F64(rng.between(-12, 12)), F64(rng.between(-12, 12)))
+    expect sketch(shaky) == sketch(steady)
+    for mark in [css(".anchor"), css("#posts .mast")] {
+      expect shaky.count(mark) == steady.count(mark)
+    }
+  }
+}
+
 test "a click outside the cloud, or Escape, ends a line without using up a post" {
   tab = open_tab("/")
   click_at(tab, 5, 5)
