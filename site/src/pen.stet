@@ -7,11 +7,13 @@ import ./stretch { Stretch }
 
 pub type Tool = pencil | eraser
 
-// `wiped` has the links that the eraser has passed over.
-data Press { pointer: Int, start: Point, wiped: List<Stretch> = [] }
+// `start` is the grid point for `origin`, and `wiped` has the links that the eraser has passed
+// over.
+data Press { pointer: Int, origin: Position, start: Point, wiped: List<Stretch> = [] }
 
-// In cells.
+// These are in cells. A press that has slipped by less than `least_drag` is still a click.
 const eraser_radius = 0.4
+const least_drag = 0.5
 
 pub var tool = Tool.pencil
 
@@ -34,7 +36,10 @@ pub live next_line = find_next_line()
 pub live doomed = if @press is some(press) { press.wiped } else { under_eraser(@position) }
 
 fn snap(here: Position) -> Point {
-  if @press is some(press) and press.start.is_in_cloud() { return here.nearest(grid.cloud_points) }
+  if @press is some(press) {
+    if here.distance_to(press.origin) < least_drag { return press.start }
+    if press.start.is_in_cloud() { return here.nearest(grid.cloud_points) }
+  }
 
   // A post's letter is above its point, and a click there mustn't use up another post.
   for post in game.current.posts {
@@ -69,7 +74,7 @@ pub fn put_down(event: PointerEvent) {
   if event.button != 0 { return lift() }
   here = frame.position_of(event)
   @position = here
-  @press = Press { pointer: event.id, start: snap(here), wiped: under_eraser(here) }
+  @press = Press { pointer: event.id, origin: here, start: snap(here), wiped: under_eraser(here) }
 }
 
 pub fn move(event: PointerEvent) {
