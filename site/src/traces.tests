@@ -144,6 +144,26 @@ test "pointing along a chart shows that distance in the sky, until the pointer l
   expect tab.count(css(".probe")) == 0
 }
 
+test "tabbing to each clap shows its time and its distance, as pointing at it does" {
+  tab = open_tab("/?storm=spark-1")
+  click_at(tab, 1, 0)
+  tab.focus("All arcs of post A")
+  for (reading, meters) in [
+    ("1.46 s, 502 m", 501.6),
+    ("2.04 s, 699 m", 698.9),
+    ("2.49 s, 853 m", 853.2),
+    ("3.09 s, 1,059 m", 1059.0),
+    ("4.34 s, 1,488 m", 1487.8),
+  ] {
+    tab.press("tab")
+    expect tab.texts(css(".marker")) == [reading]
+    expect number(tab, ".probe", "r").is_near(meters * 0.4, 0.1)
+  }
+
+  tab.focus("All arcs of post A")
+  expect tab.count(css(".marker, .probe")) == 0
+}
+
 test "a distance that was being pointed at doesn't outlast its storm" {
   tab = open_tab("/?storm=spark-1")
   click_at(tab, 1, 0)
