@@ -9,7 +9,7 @@ import ./round { Post }
 import ./thunder { Trace }
 import ./travel
 
-// The time that's being pointed at on one post's chart.
+// The time that's being pointed at on one post's chart, or that of the clap that has the focus.
 pub data Probe { post: Int, ticks: F64 }
 
 pub var probe: Probe? = none
@@ -121,6 +121,8 @@ view ClapButtons(post: Post, index: Int, span: Span) {
       aria-label="Post {letter(index)}'s clap at {chart.describe(middle)}"
       aria-pressed={post.arcs.has(target.clap)}
       on.click={game.toggle_arc(index, target.clap)}
+      on.focus={@probe = Probe { post: index, ticks: middle }}
+      on.blur={@probe = none}
     >
       <span
         class="pin"
