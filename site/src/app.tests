@@ -1,4 +1,4 @@
-import test_tabs { css, open_tab }
+import test_tabs { BrowserTab, css, open_blank_tab, open_tab }
 import ./player { click_at, drag_line, draw_first_spark, place_three_posts }
 
 with test_tabs
@@ -22,8 +22,26 @@ test "the page fits the window, and the sky stays put through a whole round" {
   expect gap_above_sky(tab) == top and not tab.overflows_horizontally(css("html"))
 }
 
-fn gap_above_sky(tab: test_tabs.BrowserTab) -> F64 {
+fn gap_above_sky(tab: BrowserTab) -> F64 {
   tab.bounding_box(css("#sky")).y - tab.bounding_box(css("h1")).y
+}
+
+fn open_phone(width: Int, height: Int) -> BrowserTab {
+  tab = open_blank_tab()
+  tab.add_touch_screen()
+  tab.resize(width, height)
+  tab.visit("/?storm=spark-1")
+  tab
+}
+
+test "on a phone that's held sideways, a finger can scroll past the sky" {
+  tab = open_phone(740, 360)
+  tab.scroll_by(css("h1"), 0.0, 220.0)
+  top = tab.bounding_box(css("#sky")).y
+  tab.finger_down(css("main"), 40.0, 400.0)
+  tab.finger_move(css("main"), 40.0, 250.0)
+  tab.finger_up()
+  expect tab.bounding_box(css("#sky")).y < top - 100.0
 }
 
 test "nothing that a restless player does breaks the page" {
