@@ -44,6 +44,25 @@ test "on a phone that's held sideways, a finger can scroll past the sky" {
   expect tab.bounding_box(css("#sky")).y < top - 100.0
 }
 
+// These widths lie on both sides of each place where the layout changes.
+const widths = [320, 360, 375, 412, 568, 639, 640, 667, 740, 768, 799, 800, 844, 959, 960, 1280]
+
+// A finger on the sky draws, so there has to be somewhere else to scroll by.
+test "the whole sky fits in any window, with a finger's width to spare" {
+  set_time_limit(120s)
+  tab = open_phone(360, 740)
+  for width in widths {
+    for height in [280, 360, 480, 601, 800] {
+      tab.resize(width, height)
+      sky = tab.bounding_box(css("#sky"))
+      expect sky.width <= F64(width) and sky.height <= F64(height) - 44.0
+
+      // It also has to be large enough to draw on.
+      expect sky.width >= 290.0
+    }
+  }
+}
+
 test "nothing that a restless player does breaks the page" {
   set_time_limit(120s)
   tab = open_tab("/?storm=squall-5")
