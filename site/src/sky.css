@@ -1,5 +1,8 @@
+/* A finger on the sky draws, so the sky always leaves some of the window to scroll by. */
 .stage {
   position: relative;
+  justify-self: center;
+  width: min(100%, (100svh - 48px) * 4 / 3);
   overflow: hidden;
   border-radius: 14px;
   box-shadow: 0 0 0 1px var(--edge);
