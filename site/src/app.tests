@@ -44,6 +44,26 @@ test "on a phone that's held sideways, a finger can scroll past the sky" {
   expect tab.bounding_box(css("#sky")).y < top - 100.0
 }
 
+// Gives each of these levels a best score of 100.
+fn master(tab: BrowserTab, levels: [Str]) {
+  bests = levels.map(level => "\{\"level\": \"{level}\", \"points\": 100}")
+  tab.store(:local, "bests", "[{bests.join(",")}]")
+}
+
+test "best scores don't push the page wider than a phone" {
+  tab = open_phone(360, 740)
+  master(tab, ["spark", "squall", "tempest", "supercell"])
+  expect tab.texts(css(".levels small")) == List.filled(4, "best 100")
+  expect not tab.overflows_horizontally(css("html"))
+}
+
+test "on a small phone, the sky doesn't jump when the first post is placed" {
+  tab = open_phone(320, 640)
+  top = gap_above_sky(tab)
+  click_at(tab, 1, 4)
+  expect gap_above_sky(tab) == top
+}
+
 // These widths lie on both sides of each place where the layout changes.
 const widths = [320, 360, 375, 412, 568, 639, 640, 667, 740, 768, 799, 800, 844, 959, 960, 1280]
 
