@@ -83,6 +83,35 @@ test "the whole sky fits in any window, with a finger's width to spare" {
   }
 }
 
+// How far down the sky is at each width, where the page also has to fit.
+fn gaps_above_sky(tab: BrowserTab) -> List<F64> {
+  tab.press("escape")
+  widths.map(width => {
+    tab.resize(width, 800)
+    expect not tab.overflows_horizontally(css("html, .levels"))
+    gap_above_sky(tab)
+  })
+}
+
+test "at any width, no advice and no best score moves the sky or widens the page" {
+  set_time_limit(180s)
+  tab = open_phone(1280, 800)
+  at_first = gaps_above_sky(tab)
+  master(tab, ["squall", "tempest", "supercell"])
+  click_at(tab, 1, 0)
+  expect gaps_above_sky(tab) == at_first
+  place_three_posts(tab)
+  expect gaps_above_sky(tab) == at_first
+  for post in ["A", "B", "C"] { tab.click("All arcs of post {post}") }
+  expect gaps_above_sky(tab) == at_first
+  drag_line(tab, 11, 11, 8, 8)
+  expect gaps_above_sky(tab) == at_first
+  draw_first_spark(tab)
+  expect gaps_above_sky(tab) == at_first
+  tab.click("See the flash")
+  expect gaps_above_sky(tab) == at_first
+}
+
 test "nothing that a restless player does breaks the page" {
   set_time_limit(120s)
   tab = open_tab("/?storm=squall-5")
