@@ -1,7 +1,7 @@
 .coach {
   grid-column: 1 / -1;
-  align-content: center;
-  margin: 0;
+  display: grid;
+  align-items: center;
   padding-left: 12px;
   border-left: 2px solid var(--ink);
   color: var(--faint);
@@ -9,13 +9,10 @@
   line-height: 1.4;
 }
 
+p { grid-area: 1 / 1; margin: 0 }
+.room { visibility: hidden }
 strong { display: block; color: #fff }
 
-/* There's room for the longest advice, so that the sky never moves under the pointer. */
-@media (width < 960px) {
-  .coach { min-height: 4.2em }
-}
-
 @media (width < 640px) {
-  .coach { min-height: 5.6em; font-size: 0.85rem }
+  .coach { font-size: 0.85rem }
 }

@@ -1,6 +1,6 @@
 .trace-card { padding: 10px 14px 6px; border: 1px solid var(--edge); border-radius: 14px; background: var(--panel) }
 
-header { display: flex; align-items: center; gap: 6px; min-height: 2rem; margin-bottom: 4px }
+header { display: flex; flex-wrap: wrap; align-items: center; gap: 6px; min-height: 2rem; margin-bottom: 4px }
 
 h2 {
   flex: none;
