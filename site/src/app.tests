@@ -112,6 +112,22 @@ test "at any width, no advice and no best score moves the sky or widens the page
   expect gaps_above_sky(tab) == at_first
 }
 
+test "in a narrow window, the sky never covers the button that has the focus" {
+  set_time_limit(120s)
+  tab = open_tab("/?storm=spark-1")
+  tab.resize(600, 700)
+  place_three_posts(tab)
+  drag_line(tab, 11, 11, 8, 8)
+  tab.press_in("All arcs of post C", "escape")
+
+  // This goes back through every button, as far as the first one under the sky.
+  while not tab.is_focused("Draw") {
+    tab.press("shift+tab")
+    sky = tab.bounding_box(css("#sky"))
+    expect tab.bounding_box(css("button:focus")).y >= sky.y + sky.height
+  }
+}
+
 test "nothing that a restless player does breaks the page" {
   set_time_limit(120s)
   tab = open_tab("/?storm=squall-5")
