@@ -24,3 +24,8 @@ main {
   header { column-gap: 0 }
   h1 { font-size: 1.2rem }
 }
+
+/* Here the sky stays at the top (sky.css), and whatever takes the focus has to scroll clear of it. */
+@media (width < 640px) and (height > 600px) {
+  main :global(button) { scroll-margin-top: 75vw }
+}
