@@ -23,6 +23,10 @@ pub fn Bolt.new(root: Point) -> Bolt {
 // Adds a stretch, or returns false if the bolt would then break one of its rules.
 pub fn Bolt.grow(edit self, part: Stretch) -> Bool {
   claim if result { @stretches == old @stretches + [part] } else { identical(self, old self) }
+  claim result
+    == (part.is_in_cloud()
+      and (part.from == @root or any earlier in old @stretches { earlier.to == part.from })
+      and every earlier in old @stretches { earlier.leaves_room_for(part) })
 
   is_attached = part.from == @root or @stretches.any(earlier => earlier.to == part.from)
   has_room = @stretches.all(earlier => earlier.leaves_room_for(part))

@@ -27,11 +27,13 @@ fn next_step() -> Step {
   if game.current.crossings().any(crossing => crossing.glows) { :sketch } else { :arcs }
 }
 
-// All the advice lies hidden under what's showing. That keeps room for the longest, so the sky never
-// moves under the pointer.
+// All the advice lies hidden under what's showing. That keeps room for the longest, so the sky
+// never moves under the pointer.
 pub view Coach() {
   <div class="coach">
-    for other in Step.all { <p class="room"><strong>{other.title}</strong> " " {other.advice}</p> }
+    for other in Step.all {
+      <p class="room"><strong>{other.title}</strong> " " {other.advice}</p>
+    }
     <p role="status"><strong>{@step.title}</strong> " " {@step.advice}</p>
   </div>
 }
