@@ -11,6 +11,7 @@ import ./game
 import ./help { Help }
 import ./lessons { Lessons }
 import ./playback
+import ./progress { Progress }
 import ./round { Round }
 import ./sky { Sky }
 import ./speaker { Speaker, WebAudio }
@@ -21,6 +22,16 @@ import ./traces { TraceCard }
 
 // A round keeps its bolt to itself until the flash, so nothing else may grow one from its storm.
 claim never uses Storm.bolt except [Round.new]
+
+// Nor may anything peek by flashing a spare round. Only the player's flash, or a saved one, shows
+// it.
+claim never uses Round.flash except [game.flash, Progress.resume]
+claim never uses Progress.resume except [game.opening_round, game.catch_up]
+
+// A round that's under way is given up only if the player has agreed to that.
+claim before game.start(_) {
+  Round.is_under_way returned false or dialog.confirm returned true
+}
 
 with Speaker = WebAudio {}
 

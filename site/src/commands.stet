@@ -6,7 +6,8 @@ import ./playback
 
 pub type Action = pencil | eraser | undo | redo | clear | cancel | mute | flash
 
-pub const keyed: List<Command<Action>> = [
+// As a const, this stops the proof of app.stet's claim about giving up a round.
+pub live keyed: List<Command<Action>> = [
   Command { id: :pencil, label: "Draw", keys: "d" },
   Command { id: :eraser, label: "Erase", keys: "e" },
   Command { id: :undo, label: "Undo", keys: "mod+z" },

@@ -40,6 +40,12 @@ pub fn Round.posts_left(self) -> Int { @storm.level.posts - @posts.size }
 
 // Whether there's work that would be lost by leaving.
 pub fn Round.is_under_way(self) -> Bool {
+  claim if @posts.size > 0 or @sketch.links.size > 0 {
+    result == not @has_flashed
+  } else {
+    not result
+  }
+
   not @has_flashed and not (@posts.is_empty() and @sketch.is_empty())
 }
 
