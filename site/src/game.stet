@@ -3,12 +3,12 @@ import router
 import storage
 import extra/undo
 import ./bests
-import ./figure { Figure }
 import ./grid { Point }
 import ./playback
 import ./progress { Progress }
 import ./round { Round }
 import ./rounds { Rounds }
+import ./sketch { Sketch }
 import ./storm { Level, Storm }
 import ./stretch { Stretch }
 import ./thunder { Clap, hear }
@@ -21,7 +21,7 @@ live saved =
   storage.slot("rounds", Rounds(@only_round.value), area: :session, on.outside_change: catch_up())
 
 pub var current = opening_round()
-pub var history = undo.History<Figure>.new()
+pub var history = undo.History<Sketch>.new()
 
 // What each post would hear if the sketch were the bolt.
 pub live own_traces = @current.posts.map(post => hear(@current.sketch, post.place))
@@ -89,6 +89,8 @@ pub fn toggle_arc(index: Int, clap: Clap) {
 }
 
 pub fn draw(line: Stretch) {
+  proved require line.is_in_cloud()
+
   revise((edit sketch, edit steps) => steps.change(edit sketch, it => it.draw(line)))
 }
 
@@ -106,15 +108,15 @@ pub fn redo_change() {
   revise((edit sketch, edit steps) => { steps.redo(edit sketch) })
 }
 
-fn revise(change: fn(edit Figure, edit undo.History<Figure>)) {
+fn revise(change: fn(edit Sketch, edit undo.History<Sketch>)) {
   if @current.has_flashed { return }
-  var sketch = copy @current.sketch
+  var sketch = Sketch(@current.sketch)
   change(edit sketch, edit @history)
-  if sketch == @current.sketch { return }
+  if sketch.figure == @current.sketch { return }
 
   // The thunder of the old sketch would no longer match the picture.
   if playback.recording is some(:sketch(_)) { playback.stop() }
-  @current.set_sketch(sketch)
+  @current.set_sketch(sketch.figure)
 }
 
 // As in a real storm, the thunder follows the flash.

@@ -91,10 +91,9 @@ pub fn Round.set_arcs(edit self, index: Int, claps: [Clap]) {
   @posts[index].arcs = @posts[index].trace.claps().filter(clap => claps.has(clap))
 }
 
-// Once the bolt has been seen, the sketch can't be touched up. The pen and what's saved only give
-// lines that are in the cloud.
+// Once the bolt has been seen, the sketch can't be touched up.
 pub fn Round.set_sketch(edit self, take sketch: Figure) {
-  require sketch.is_in_cloud()
+  proved require sketch.is_in_cloud()
   claim identical(
     self,
     if old @has_flashed { old self } else { Round { ..old self, sketch: old sketch } },
