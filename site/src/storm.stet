@@ -31,6 +31,7 @@ pub fn named(name: Str) -> Storm? {
   Storm { level: try Level.from_name(level), number: try Number.of(try number.to_int()) }
 }
 
+// Links depend on this, so it draws only by calls that `random` keeps the same between releases.
 pub fn Storm.bolt(self) -> Bolt {
   var rng = random.stream(@number, Int(@level))
   loop {
@@ -40,7 +41,7 @@ pub fn Storm.bolt(self) -> Bolt {
 
 // Returns none if the bolt grows into a corner.
 fn try_bolt(level: Level, edit rng: Rng) -> Bolt? {
-  var bolt = Bolt(Point { x: rng.between(7, 13), y: cloud_top })
+  var bolt = Bolt(Point { x: 7 + rng.below(7), y: cloud_top })
   var tip = bolt.root
   for drop in trunk_drops(level.trunk, edit rng) {
     tip = try extend(edit bolt, tip, drop, edit rng)
@@ -49,9 +50,7 @@ fn try_bolt(level: Level, edit rng: Rng) -> Bolt? {
   kinks = bolt.stretches[1..].map(part => part.from)
   for i, fork in rng.sample(kinks, level.branches.size) {
     tip = fork
-    for _ in 0..level.branches[i] {
-      tip = try extend(edit bolt, tip, rng.between(0, 3), edit rng)
-    }
+    for _ in 0..level.branches[i] { tip = try extend(edit bolt, tip, rng.below(4), edit rng) }
   }
 
   bolt
