@@ -74,10 +74,12 @@ def run(chromium, profile, steps):
         browser.wait()
 
 
-names = ["chromium", "chromium-browser", "google-chrome", "chrome-headless-shell"]
+# These are the places where the page tests look too.
+names = [os.environ.get("CHROME_PATH", ""), os.environ.get("CHROME", "")]
+names += ["chromium", "chromium-browser", "google-chrome", "chrome-headless-shell"]
 chromium = next(filter(None, map(shutil.which, names)), None)
 if chromium is None:
-    pathlib.Path(os.environ["SKIP_FILE"]).write_text("Chromium isn't on the PATH")
+    pathlib.Path(os.environ["SKIP_FILE"]).write_text("Chromium isn't on the PATH, or named by CHROME_PATH or CHROME")
     sys.exit(0)
 
 for steps in STEPS:
