@@ -40,19 +40,23 @@ test "a click that slips toward the next point is still a click" {
   expect sketch(tab) == "M240 410L280 490" and tab.count(css(".anchor")) == 1
 }
 
+// What the sky shows after each of a run of clicks, which slip by up to `most` each way.
+fn marks_after_clicks(most: Int) -> List<(Text, Int, Int)> {
+  tab = open_tab("/?storm=spark-1")
+  var places = random.new(1), slips = random.new(2), marks = List<(Text, Int, Int)>()
+  for _ in 0..25 {
+    (x, y) = (F64(places.between(40, 840)), F64(places.between(50, 610)))
+    shaky_click(tab, x, y, F64(slips.between(-most, most)), F64(slips.between(-most, most)))
+    marks.push((sketch(tab), tab.count(css(".anchor")), tab.count(css("#posts .mast"))))
+  }
+
+  tab.close()
+  marks
+}
+
 test "anywhere in the sky, a shaky click does just what a steady one does" {
   set_time_limit(120s)
-  (steady, shaky) = (open_tab("/?storm=spark-1"), open_tab("/?storm=spark-1"))
-  var rng = random.new(1)
-  for _ in 0..25 {
-    (x, y) = (F64(rng.between(40, 840)), F64(rng.between(50, 610)))
-    shaky_click(steady, x, y, 0.0, 0.0)
-    shaky_click(shaky, x, y, F64(rng.between(-12, 12)), F64(rng.between(-12, 12)))
-    expect sketch(shaky) == sketch(steady)
-    for mark in [css(".anchor"), css("#posts .mast")] {
-      expect shaky.count(mark) == steady.count(mark)
-    }
-  }
+  expect marks_after_clicks(12) == marks_after_clicks(0)
 }
 
 test "a click outside the cloud, or Escape, ends a line without using up a post" {
