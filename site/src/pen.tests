@@ -77,6 +77,19 @@ test "a click on a post's letter plays that post, and doesn't place another" {
   expect tab.count(css("#posts .mast")) == 1 and tab.count(css(".ring")) == 1
 }
 
+test "a click at any edge of a post's sign or balloon doesn't place another post" {
+  tab = open_tab("/")
+  click_at(tab, 1, each(0, 4))
+  (picture, sign) = (tab.bounding_box(sky), tab.bounding_boxes(css("#posts .solid"))[1])
+  scale = 880.0 / picture.width
+  for (across, down) in [(0.5, 0.0), (0.0, 0.5), (1.0, 0.5), (0.5, 1.0)] {
+    x = (sign.x + sign.width * across - picture.x) * scale
+    y = (sign.y + sign.height * down - picture.y) * scale
+    shaky_click(tab, x, y, 0.0, 0.0)
+    expect tab.count(css("#posts .mast")) == 1
+  }
+}
+
 test "a drag that starts outside the cloud, or is given up, does nothing" {
   tab = open_tab("/")
   drag_line(tab, 1, 5, 8, 8)
