@@ -61,6 +61,20 @@ test "a round that was saved before a tab could keep several is still there" {
   expect sketch(tab) == "M240 410L280 490"
 }
 
+test "a round plays on when it can't be saved, and is all saved once there's room" {
+  tab = open_tab("/?storm=spark-1")
+  tab.set_storage_full(true)
+  drag_line(tab, 5, 5, 6, 3)
+  tab.hide()
+  tab.show()
+  expect sketch(tab) == "M240 410L280 490"
+
+  tab.set_storage_full(false)
+  drag_line(tab, 6, 3, 8, 2)
+  tab.reload()
+  expect sketch(tab) == "M240 410L280 490M280 490L360 530"
+}
+
 test "a muted page stays muted" {
   tab = open_tab("/")
   tab.press("m")
