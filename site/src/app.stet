@@ -61,7 +61,9 @@ view Page() {
       <div class="board">
         <Sky/>
         if game.current.score() is some(score) {
-          <Result score={score}><WhatNext points={score.points()}/></Result>
+          <Result score={score} was_seen_before={game.current.was_seen_before}>
+            <WhatNext points={score.points()}/>
+          </Result>
         } else {
           <Toolbar/>
         }

@@ -1,17 +1,23 @@
-// The best score at each level, which is kept in the browser.
+// The best score at each level, and the storms whose bolts have been seen. Both are kept in the
+// browser.
 import json { Json }
 import storage
 import ./score { Percent }
-import ./storm { Level }
+import ./storm { Level, Storm }
 
 data Best { level: Level, points: Percent }
 Best is Json
 
 live saved = storage.slot("bests", List<Best>())
+live seen = storage.slot("seen", Set<Storm>())
 
 pub fn at(level: Level) -> Percent? {
   @saved.value.first_where(best => best.level == level)?.points
 }
+
+// Remembers that a storm has flashed, and returns whether that's its first flash in this browser.
+// This goes by what's saved now, since another tab may have flashed it after this one opened it.
+pub fn note_flash(storm: Storm) -> Bool { @seen.change(all => all.add(storm)) }
 
 pub fn record(level: Level, points: Percent) {
   @saved.change(all => {

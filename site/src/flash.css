@@ -39,6 +39,7 @@ h2 { margin: 0 0 4px; font: 400 1.45rem / 1.2 var(--font-heading) }
 .sum b { font-weight: 400 }
 .found { color: var(--bolt) }
 .on-target { color: var(--ink) }
+.seen { margin-top: 4px; color: #fff }
 .next { display: grid; gap: 8px }
 
 @media (width < 640px) {

@@ -50,7 +50,7 @@ table verdict(points: Int) -> Str {
   else    => "That one got away."
 }
 
-pub view Result(score: Score, children: view()) {
+pub view Result(score: Score, was_seen_before: Bool, children: view()) {
   <section class="result" aria-label="Your score" tabindex="-1" autofocus>
     <p class="points"><strong>"{score.points()}"</strong> <span>"of 100"</span></p>
     <div class="detail">
@@ -61,6 +61,9 @@ pub view Result(score: Score, children: view()) {
         <b class="on-target">"{score.on_target}% of your sketch on target"</b>
       </p>
       <p>"A near miss earns part credit, down to none at {reach_meters} m."</p>
+      if was_seen_before {
+        <p class="seen">"You've seen this bolt before, so this doesn't count toward your best."</p>
+      }
     </div>
     <div class="next">children()</div>
   </section>

@@ -121,7 +121,11 @@ fn revise(change: fn(edit Sketch, edit undo.History<Sketch>)) {
 
 // As in a real storm, the thunder follows the flash.
 pub fn flash() {
-  @current.flash()
-  if @current.score() is some(score) { bests.record(@current.storm.level, score.points()) }
+  is_first = bests.note_flash(@current.storm)
+  @current.flash(was_seen_before: not is_first)
+  if is_first and @current.score() is some(score) {
+    bests.record(@current.storm.level, score.points())
+  }
+
   if not @current.posts.is_empty() { play_strike(0) }
 }

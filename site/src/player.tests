@@ -39,3 +39,11 @@ pub fn draw_first_spark(tab: BrowserTab) {
   drag_line(tab, 9, 3, 6, 0)
   drag_line(tab, 8, 8, 9, 3)
 }
+
+// Draws the bolt of the storm "spark-2".
+pub fn draw_second_spark(tab: BrowserTab) {
+  drag_line(tab, 7, 11, 4, 7)
+  drag_line(tab, 4, 7, 7, 4)
+  drag_line(tab, 7, 4, 8, 0)
+  drag_line(tab, 4, 7, 7, 6)
+}

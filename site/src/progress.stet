@@ -8,7 +8,14 @@ import ./storm { Storm }
 import ./stretch { Stretch }
 import ./thunder { Clap }
 
-pub data Progress { storm: Storm, posts: List<PlacedPost>, lines: List<Stretch>, has_flashed: Bool }
+pub data Progress {
+  storm: Storm,
+  posts: List<PlacedPost>,
+  lines: List<Stretch>,
+  has_flashed: Bool,
+  was_seen_before: Bool = false,
+}
+
 pub Progress is Json
 
 pub data PlacedPost { place: Point, arcs: List<Clap> }
@@ -20,6 +27,7 @@ pub fn Progress.of(played: Round) -> Progress {
     posts: played.posts.map(post => PlacedPost { place: post.place, arcs: post.arcs }),
     lines: played.sketch.links,
     has_flashed: played.has_flashed,
+    was_seen_before: played.was_seen_before,
   }
 }
 
@@ -39,6 +47,7 @@ spec fn are_restored(posts: [Post], saved: [PlacedPost]) -> Bool {
 
 pub fn Progress.resume(self) -> Round {
   claim result.storm == @storm and result.has_flashed == @has_flashed
+  claim result.was_seen_before == (@has_flashed and @was_seen_before)
   claim result.sketch.is_drawn_by(@lines.filter(line => line.is_in_cloud()))
   claim if @has_legal_posts() { are_restored(result.posts, @posts) }
 
@@ -50,7 +59,7 @@ pub fn Progress.resume(self) -> Round {
   }
 
   resumed.set_sketch(Figure.of(@lines.filter(line => line.is_in_cloud())))
-  if @has_flashed { resumed.flash() }
+  if @has_flashed { resumed.flash(@was_seen_before) }
   resumed
 }
 

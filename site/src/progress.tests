@@ -10,6 +10,7 @@ test "a round with arcs and a sketch is the same after it's been saved as text" 
   storm: Storm,
   is_selected: [Bool; 8],
   has_flashed: Bool,
+  was_seen_before: Bool,
 ) {
   var played = Round(storm)
   for place in [at(1, 0), at(19, 6)] {
@@ -19,7 +20,7 @@ test "a round with arcs and a sketch is the same after it's been saved as text" 
   }
 
   played.set_sketch(Figure.of(storm.bolt().stretches[1..] + [line(4, 11, 16, 0)]))
-  if has_flashed { played.flash() }
+  if has_flashed { played.flash(was_seen_before) }
   expect json.decode<Progress>(json.encode(Progress.of(played))).resume() == played
 }
 

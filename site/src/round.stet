@@ -14,6 +14,8 @@ pub type Round {
   pub readonly posts: List<Post> = [],
   pub readonly sketch: Figure = Figure(),
   pub readonly has_flashed: Bool = false,
+  // Whether an earlier round had already shown this bolt when this one flashed.
+  pub readonly was_seen_before: Bool = false,
 }
   // There's only one strike, and every post hears that one.
   claim @bolt == Figure.of(@storm.bolt().stretches)
@@ -28,6 +30,7 @@ pub type Round {
     post.arcs == post.trace.claps().filter(clap => post.arcs.has(clap))
   }
   claim @bolt.is_in_cloud() and @sketch.is_in_cloud()
+  claim if @was_seen_before { @has_flashed }
 
 pub fn Round.new(storm: Storm) -> Round {
   claim result.storm == storm and result.posts.is_empty() and result.sketch.is_empty()
@@ -102,10 +105,11 @@ pub fn Round.set_sketch(edit self, take sketch: Figure) {
   if not @has_flashed { @sketch = sketch }
 }
 
-pub fn Round.flash(edit self) {
-  claim identical(self, Round { ..old self, has_flashed: true })
+pub fn Round.flash(edit self, was_seen_before: Bool) {
+  claim identical(self, Round { ..old self, has_flashed: true, was_seen_before })
 
   @has_flashed = true
+  @was_seen_before = was_seen_before
 }
 
 // A round gives out its bolt only after the flash.

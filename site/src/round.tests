@@ -60,7 +60,7 @@ test "the bolt and the score are hidden until the flash, and then the sketch is 
   round.set_sketch(Figure.of([line(16, 0, 16, 4)]))
   expect round.revealed_bolt() is none and round.score() is none
 
-  round.flash()
+  round.flash(was_seen_before: false)
   round.set_sketch(round.revealed_bolt() else panic("the flash shows the bolt"))
   expect round.score() == Score { found: 0, on_target: 0 }
 }

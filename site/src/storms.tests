@@ -1,7 +1,9 @@
 import test_tabs { css, open_tab }
 import ./figure { Figure }
 import ./frame
-import ./player { click_at, drag_line, draw_first_spark, place_three_posts, sketch }
+import ./player {
+  click_at, drag_line, draw_first_spark, draw_second_spark, place_three_posts, sketch,
+}
 import ./storm { Storm }
 
 with test_tabs
@@ -82,8 +84,8 @@ test "a level's best score is kept, and a worse one doesn't replace it" {
   expect tab.texts(levels) == ["Spark best 29", "Squall", "Tempest", "Supercell"]
   expect tab.texts(css(".next button")) == ["Another Spark"]
 
-  other = open_tab("/?storm=spark-1")
-  draw_first_spark(other)
+  other = open_tab("/?storm=spark-2")
+  draw_second_spark(other)
   other.click("See the flash")
   other.click("Try a Squall")
   expect other.address().starts_with("/?storm=squall-") and other.count(css(".bolt")) == 0

@@ -1,0 +1,138 @@
+import test_tabs { BrowserTab, css, open_blank_tab, open_tab }
+import ./player { click_at, drag_line, draw_first_spark, draw_second_spark }
+
+with test_tabs
+
+const warning = "You've seen this bolt before, so this doesn't count toward your best."
+
+// The round's score, whether its result says that it doesn't count, and the best at Spark.
+fn outcome(tab: BrowserTab) -> (Text, Bool, Text) {
+  (
+    tab.texts(css(".points strong")).join(""),
+    tab.is_visible(warning),
+    tab.texts(css(".levels button:first-child small")).join(""),
+  )
+}
+
+fn flash_for_29(tab: BrowserTab) {
+  drag_line(tab, 11, 11, 8, 8)
+  tab.click("See the flash")
+}
+
+fn flash_for_100(tab: BrowserTab) {
+  draw_first_spark(tab)
+  tab.click("See the flash")
+}
+
+fn flash_a_scribble(tab: BrowserTab) {
+  drag_line(tab, 4, 0, 4, 1)
+  tab.click("See the flash")
+}
+
+test "of two tabs that have a storm open, only the first to flash counts, even after a reload" {
+  earlier = open_tab("/?storm=spark-1")
+  later = open_tab("/?storm=spark-1")
+  (first, second) = if each(true, false) { (earlier, later) } else { (later, earlier) }
+  flash_for_29(first)
+  expect outcome(first) == ("29", false, "best 29")
+  flash_for_100(second)
+  expect outcome(second) == ("100", true, "best 29")
+  expect outcome(first) == ("29", false, "best 29")
+
+  first.reload()
+  second.reload()
+  expect outcome(first) == ("29", false, "best 29")
+  expect outcome(second) == ("100", true, "best 29")
+}
+
+test "a storm that's given up unflashed still counts" {
+  tab = open_tab("/?storm=spark-1")
+  flash_for_29(tab)
+  tab.visit("/?storm=spark-2")
+  click_at(tab, 1, 4)
+  tab.click("New storm")
+  tab.click("Leave it")
+  tab.visit("/?storm=spark-2")
+  draw_second_spark(tab)
+  tab.click("See the flash")
+  expect outcome(tab) == ("100", false, "best 100")
+}
+
+test "a storm stays seen after its round is gone, and only in that browser" {
+  tab = open_tab("/?storm=spark-1")
+  flash_for_29(tab)
+  tab.press_in("Another Spark", "enter")
+  tab.visit("/?storm=spark-1")
+  flash_for_100(tab)
+  expect outcome(tab) == ("100", true, "best 29")
+
+  friend = open_tab("/?storm=spark-1", browser: "friend")
+  flash_for_100(friend)
+  expect outcome(friend) == ("100", false, "best 100")
+}
+
+test "a flash elsewhere uses up a storm, even if this tab was asleep and didn't hear of it" {
+  tab = open_tab("/?storm=spark-1")
+  tab.store(:local, "seen", `[{"level": "spark", "number": 1}]`, is_heard: false)
+  flash_for_100(tab)
+  expect outcome(tab) == ("100", true, "")
+}
+
+test "seeing a storm doesn't use up the one with its number at another level" {
+  tab = open_tab("/?storm=squall-1")
+  flash_a_scribble(tab)
+  tab.visit("/?storm=spark-1")
+  flash_for_29(tab)
+  expect outcome(tab) == ("29", false, "best 29")
+}
+
+test "a best score and a flash from before storms were remembered stay, and the storm is unseen" {
+  tab = open_blank_tab()
+  tab.store(:local, "bests", `[{"level": "spark", "points": 29}]`)
+  tab.store(
+    :session,
+    "rounds",
+    `{"all": [{"storm": {"level": "spark", "number": 1}, "posts": [], "has_flashed": true, "lines": [{"from": {"x": 8, "y": 8}, "to": {"x": 11, "y": 11}}]}]}`,
+  )
+  tab.visit("/?storm=spark-1")
+  expect outcome(tab) == ("29", false, "best 29")
+
+  other = open_tab("/?storm=spark-1")
+  flash_for_100(other)
+  expect outcome(other) == ("100", false, "best 100")
+}
+
+test "a flash that couldn't be saved still scores, and leaves its storm unseen" {
+  tab = open_tab("/?storm=spark-1")
+  tab.set_storage_full(true)
+  flash_for_29(tab)
+  expect tab.texts(css(".points strong")) == ["29"] and not tab.is_visible(warning)
+  tab.close()
+
+  other = open_tab("/?storm=spark-1")
+  other.set_storage_full(false)
+  flash_for_100(other)
+  expect outcome(other) == ("100", false, "best 100")
+}
+
+test "a storm that's remembered doesn't count, even once the browser's storage is full" {
+  flash_for_29(open_tab("/?storm=spark-1"))
+  tab = open_tab("/?storm=spark-1")
+  tab.set_storage_full(true)
+  flash_for_100(tab)
+  expect outcome(tab) == ("100", true, "best 29")
+}
+
+test "a tab that has failed to save doesn't wipe out what other tabs have flashed since" {
+  tab = open_tab("/?storm=squall-1")
+  tab.set_storage_full(true)
+  flash_a_scribble(tab)
+  tab.set_storage_full(false)
+  flash_for_29(open_tab("/?storm=spark-1"))
+
+  tab.press_in("Another Squall", "enter")
+  flash_a_scribble(tab)
+  tab.visit("/?storm=spark-1")
+  flash_for_100(tab)
+  expect outcome(tab) == ("100", true, "best 29")
+}
