@@ -15,6 +15,11 @@ pub fn at(level: Level) -> Percent? {
   @saved.value.first_where(best => best.level == level)?.points
 }
 
+pub fn seen_storms() -> Set<Storm> { @seen.value }
+
+// A tab that's been asleep may not have heard of other tabs' flashes.
+pub fn refresh_seen() { @seen.read_again() }
+
 // Remembers that a storm has flashed, and returns whether that's its first flash in this browser.
 // This goes by what's saved now, since another tab may have flashed it after this one opened it.
 pub fn note_flash(storm: Storm) -> Bool { @seen.change(all => all.add(storm)) }

@@ -60,13 +60,14 @@ fn take_up(take next: Round) {
 }
 
 fn random_storm(level: Level) -> Storm {
-  choices = @saved.value.fresh_storms(level)
+  choices = @saved.value.storms_to_deal(level, bests.seen_storms())
   choices[Random.below(choices.size)]
 }
 
 // Gives up the round that's being played, for a new one.
 pub fn start(level: Level) {
   given_up = @current.storm
+  bests.refresh_seen()
   take_up(Round(random_storm(level)))
   @saved.change(all => all.forget(given_up))
 }

@@ -50,3 +50,19 @@ pub fn Rounds.fresh_storms(self, level: Level) -> List<Storm> {
 
   fresh
 }
+
+// Of the fresh storms, those that haven't been seen, or all of them once none of those is left.
+pub fn Rounds.storms_to_deal(self, level: Level, seen: Set<Storm>) -> List<Storm> {
+  spec has_unseen = any storm: Storm {
+    storm.level == level and @at(storm) is none and not seen.has(storm)
+  }
+
+  claim every storm: Storm {
+    result.has(storm)
+      == (storm.level == level and @at(storm) is none and not (has_unseen and seen.has(storm)))
+  }
+
+  fresh = @fresh_storms(level)
+  unseen = fresh.filter(storm => not seen.has(storm))
+  if unseen.is_empty() { fresh } else { unseen }
+}
