@@ -70,7 +70,7 @@ view Page() {
       </div>
       <div class="panel">
         if game.current.posts.is_empty() { <Lessons/> }
-        for i, post in game.current.posts key i {
+        for i, post in game.current.posts key post.place {
           <TraceCard post={post} own={game.own_traces[i]} index={i}/>
         }
       </div>

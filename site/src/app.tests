@@ -1,5 +1,5 @@
-import test_tabs { BrowserTab, css, open_blank_tab, open_tab }
-import ./player { click_at, drag_line, draw_first_spark, place_three_posts }
+import test_tabs { BrowserTab, css, open_tab }
+import ./player { click_at, drag_line, draw_first_spark, open_phone, place_three_posts }
 
 with test_tabs
 
@@ -24,14 +24,6 @@ test "the page fits the window, and the sky stays put through a whole round" {
 
 fn gap_above_sky(tab: BrowserTab) -> F64 {
   tab.bounding_box(css("#sky")).y - tab.bounding_box(css("h1")).y
-}
-
-fn open_phone(width: Int, height: Int) -> BrowserTab {
-  tab = open_blank_tab()
-  tab.add_touch_screen()
-  tab.resize(width, height)
-  tab.visit("/?storm=spark-1")
-  tab
 }
 
 test "on a phone that's held sideways, a finger can scroll past the sky" {

@@ -1,5 +1,13 @@
 // What page tests do to the page, in the grid's own terms.
-import test_tabs { BrowserTab, css }
+import test_tabs { BrowserTab, css, open_blank_tab }
+
+pub fn open_phone(width: Int, height: Int, storm: Str = "spark-1") -> BrowserTab {
+  tab = open_blank_tab()
+  tab.add_touch_screen()
+  tab.resize(width, height)
+  tab.visit("/?storm={storm}")
+  tab
+}
 
 pub fn point_to(tab: BrowserTab, x: Int, y: Int) {
   tab.point_at(css("#sky"), 40.0 + 40.0 * F64(x), 610.0 - 40.0 * F64(y))

@@ -22,7 +22,7 @@ header button[aria-pressed="true"] { background: var(--post); color: var(--night
 
 /* The pins are above the drawing, and the seconds are below it. */
 .chart { position: relative; padding-block: 16px 10px }
-.chart svg { display: block; width: 100%; height: clamp(84px, (100dvh - 392px) / 3, 180px) }
+.chart svg { display: block; width: 100%; height: clamp(84px, (100dvh - 488px) / 3, 180px) }
 
 path { stroke-linejoin: round; vector-effect: non-scaling-stroke }
 
@@ -75,7 +75,9 @@ path { stroke-linejoin: round; vector-effect: non-scaling-stroke }
 
 .marker { position: absolute; inset-block: 16px 0; border-left: 1px dashed #fffb; pointer-events: none }
 
-.marker span {
+.current { position: absolute; inset-block: 12px 14px; border-left: 1px solid #fff; pointer-events: none }
+
+.marker span, .current span {
   position: absolute;
   bottom: 0;
   padding-inline: 5px;
@@ -85,8 +87,11 @@ path { stroke-linejoin: round; vector-effect: non-scaling-stroke }
   white-space: nowrap;
 }
 
+/* The current clap's label is a row above the marker's, so the trace has to show through it. */
+.current span { background: none; color: var(--post); font-weight: 700; text-shadow: 0 0 3px var(--night) }
+
 .chart:has(.marker) .second { color: transparent }
-.marker.late span { right: 1px }
+.late span { right: 1px }
 
 @media (width < 960px) {
   .trace-card { padding-inline: 10px }

@@ -6,6 +6,7 @@ import ./play_button { PlayButton }
 import ./playback
 import ./posts { letter }
 import ./round { Post }
+import ./stepper { Stepper }
 import ./thunder { Trace }
 import ./travel
 
@@ -22,6 +23,9 @@ task forget_probe {
 }
 
 pub view TraceCard(post: Post, own: Trace, index: Int) {
+  // Which of the post's claps was last stepped to or clicked. It goes when the card does.
+  var current: Int? = none
+
   live claps = post.trace.claps()
   live has_every_arc = post.arcs == @claps
   live likeness = post.trace.likeness(own)
@@ -61,11 +65,12 @@ pub view TraceCard(post: Post, own: Trace, index: Int) {
         "All arcs"
       </button>
     </header>
-    <Chart post={post} own={own} index={index}/>
+    <Chart post={post} own={own} index={index} current={edit @current}/>
+    <Stepper post={post} index={index} current={edit @current}/>
   </section>
 }
 
-view Chart(post: Post, own: Trace, index: Int) {
+view Chart(post: Post, own: Trace, index: Int, edit current: Int?) {
   live span = chart.span_for(post.place)
 
   <div
@@ -99,8 +104,20 @@ view Chart(post: Post, own: Trace, index: Int) {
         <span>{chart.describe(ticks)}</span>
       </span>
     }
-    <ClapButtons post={post} index={index} span={@span}/>
+    <div aria-live="polite">
+      if @current is some(at) {
+        <CurrentClap ticks={post.trace.claps()[at].middle()} span={@span}/>
+      }
+    </div>
+    <ClapButtons post={post} index={index} span={@span} current={edit @current}/>
   </div>
+}
+
+// This is apart from the marker, which follows the pointer, so that neither hides the other.
+view CurrentClap(ticks: F64, span: Span) {
+  <span class="current" class.late={span.percent(ticks) > 60.0} style.left="{span.percent(ticks)}%">
+    <span>{chart.describe(ticks)}</span>
+  </span>
 }
 
 // Pointing into the cloud marks, on every chart, when sound from that point would arrive.
@@ -111,8 +128,8 @@ fn marked_time(post: Post, index: Int) -> F64? {
   F64(travel.arrival_tick(travel.spot_at(point), post.place)) + 0.5
 }
 
-view ClapButtons(post: Post, index: Int, span: Span) {
-  for target in chart.targets(post.trace.claps()) {
+view ClapButtons(post: Post, index: Int, span: Span, edit current: Int?) {
+  for at, target in chart.targets(post.trace.claps()) {
     middle = target.clap.middle()
     <button
       class="plain clap"
@@ -120,7 +137,10 @@ view ClapButtons(post: Post, index: Int, span: Span) {
       style.right="{100.0 - span.percent(target.to)}%"
       aria-label="Post {letter(index)}'s clap at {chart.describe(middle)}"
       aria-pressed={post.arcs.has(target.clap)}
-      on.click={game.toggle_arc(index, target.clap)}
+      on.click={
+        game.toggle_arc(index, target.clap)
+        @current = at
+      }
       on.focus={@probe = Probe { post: index, ticks: middle }}
       on.blur={@probe = none}
     >
