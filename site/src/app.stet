@@ -10,6 +10,7 @@ import ./flash { Result }
 import ./game
 import ./help { Help }
 import ./lessons { Lessons }
+import ./mirror_warning { MirrorNote }
 import ./playback
 import ./progress { Progress }
 import ./round { Round }
@@ -69,6 +70,7 @@ view Page() {
         }
       </div>
       <div class="panel">
+        <MirrorNote/>
         if game.current.posts.is_empty() { <Lessons/> }
         for i, post in game.current.posts key post.place {
           <TraceCard post={post} own={game.own_traces[i]} index={i}/>

@@ -1,8 +1,10 @@
 // One storm being played: its hidden bolt, the posts that have heard it, and the player's sketch.
 import ./figure { Figure }
 import ./grid { Point }
+import ./mirror
 import ./score { Score }
 import ./storm { Storm }
+import ./stretch { Stretch }
 import ./thunder { Clap, Trace, hear }
 
 // `arcs` has the claps that the player has selected.
@@ -80,6 +82,12 @@ pub fn Round.place_post(edit self, place: Point) -> Bool {
   if not @can_place(place) { return false }
   @posts.push(Post { place, trace: hear(@bolt, place) })
   true
+}
+
+// The player is warned of a mirror line only until the flash.
+pub fn Round.mirror_line(self) -> Stretch? {
+  if @has_flashed { return none }
+  mirror.line_of(@posts.map(post => post.place), @storm.level.posts)
 }
 
 // Any of these that the post didn't hear are left out.

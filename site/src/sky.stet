@@ -5,6 +5,7 @@ import ./flash { Lightning }
 import ./frame
 import ./game
 import ./grid { Point }
+import ./mirror_warning { MirrorLine }
 import ./pen
 import ./posts { Mast }
 import ./round
@@ -41,6 +42,7 @@ pub view Sky() {
     >
       <Grid/>
       if game.current.posts.is_empty() and not game.current.has_flashed { <Invitation/> }
+      <MirrorLine/>
       <g class.faded={game.current.has_flashed}><Arcs/></g>
       <Sketch/>
       <g id="posts">

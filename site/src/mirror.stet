@@ -1,0 +1,15 @@
+// Posts that stand in one line can't tell a point from its mirror image in that line. This knows
+// only where the posts are, so it can give away nothing about the bolt.
+import ./grid { Point }
+import ./stretch { Stretch }
+
+// The mirror line of posts at these places, at a level that has `wanted` posts. It runs on past
+// both ends of the result.
+pub fn line_of(places: [Point], wanted: Int) -> Stretch? {
+  if places.size != wanted { return none }
+  line = try stretch.between(try places.get(0), try places.get(1))
+  is_mirror = places.all(place => line.side_of(place) == 0)
+    and grid.cloud_points.any(point => line.side_of(point) > 0)
+    and grid.cloud_points.any(point => line.side_of(point) < 0)
+  if is_mirror { line } else { none }
+}

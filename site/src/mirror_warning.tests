@@ -1,0 +1,61 @@
+import test_tabs { BrowserTab, css, open_tab }
+import ./player { click_at, drag_line, number }
+
+with test_tabs
+
+const sentence = "Your posts are in line, so a point and its mirror image sound the same."
+
+// Whether the line shows, and whether its sentence does.
+fn warnings(tab: BrowserTab) -> (Bool, Bool) {
+  (tab.count(css(".mirror-line")) > 0, tab.is_visible(sentence))
+}
+
+// How high the drawn line is at each side of the cloud, in cells. It has to reach them both.
+fn heights(tab: BrowserTab) -> List<Text> {
+  (x1, y1) = (number(tab, ".mirror-line", "x1"), number(tab, ".mirror-line", "y1"))
+  (x2, y2) = (number(tab, ".mirror-line", "x2"), number(tab, ".mirror-line", "y2"))
+  [200.0, 680.0].map(x => {
+    expect min(x1, x2) <= x <= max(x1, x2)
+    ((610.0 - y1 - (y2 - y1) * (x - x1) / (x2 - x1)) / 40.0).to_fixed(2)
+  })
+}
+
+test "posts in line are accepted, with a warning that lasts until the flash" {
+  tab = open_tab("/?storm=supercell-1")
+  click_at(tab, 1, 5)
+  expect warnings(tab) == (false, false)
+  click_at(tab, 19, 5)
+  expect warnings(tab) == (true, true) and heights(tab) == ["5.00", "5.00"]
+  expect tab.texts(css(".coach strong")) == ["Select the claps."]
+  for post in ["A", "B"] { tab.click("All arcs of post {post}") }
+  expect tab.count(css(".unanimous")) == 27
+
+  tab.reload()
+  expect warnings(tab) == (true, true)
+  drag_line(tab, 5, 5, 6, 3)
+  tab.click("See the flash")
+  expect warnings(tab) == (false, false)
+}
+
+test "a slanting mirror line runs through its posts" {
+  tab = open_tab("/?storm=supercell-1")
+  click_at(tab, 1, 4)
+  click_at(tab, 12, 13)
+  expect warnings(tab) == (true, true) and heights(tab) == ["6.45", "16.27"]
+}
+
+test "at a level with three posts, it takes all three to make a mirror line" {
+  tab = open_tab("/?storm=tempest-412")
+  click_at(tab, 0, 5)
+  click_at(tab, 2, 5)
+  expect warnings(tab) == (false, false)
+  row = each(5, 6)
+  click_at(tab, 19, row)
+  expect warnings(tab) == (row == 5, row == 5)
+}
+
+test "posts that stand side by side have a line across the whole cloud" {
+  tab = open_tab("/?storm=tempest-412")
+  for x in [20, 19, 18] { click_at(tab, x, 3) }
+  expect heights(tab) == ["3.00", "3.00"]
+}
