@@ -92,6 +92,8 @@ test "at any width, no advice and no best score moves the sky or widens the page
   master(tab, ["squall", "tempest", "supercell"])
   click_at(tab, 1, 0)
   expect gaps_above_sky(tab) == at_first
+  click_at(tab, 19, 0)
+  expect gaps_above_sky(tab) == at_first
   place_three_posts(tab)
   expect gaps_above_sky(tab) == at_first
   for post in ["A", "B", "C"] { tab.click("All arcs of post {post}") }
@@ -102,6 +104,15 @@ test "at any width, no advice and no best score moves the sky or widens the page
   expect gaps_above_sky(tab) == at_first
   tab.click("See the flash")
   expect gaps_above_sky(tab) == at_first
+}
+
+test "at any width, the warning of a mirror line neither moves the sky nor widens the page" {
+  set_time_limit(120s)
+  tab = open_phone(1280, 800, storm: "supercell-1")
+  at_first = gaps_above_sky(tab)
+  click_at(tab, 1, 5)
+  click_at(tab, 19, 5)
+  expect tab.is_visible(css(".mirror-note")) and gaps_above_sky(tab) == at_first
 }
 
 test "in a narrow window, the sky never covers the button that has the focus" {

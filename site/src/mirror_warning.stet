@@ -2,9 +2,12 @@
 import ./frame
 import ./game
 import ./grid
+import ./pen
+
+live foreseen = pen.cursor.map(place => game.current.mirror_line_with(place)) else none
 
 pub view MirrorLine() {
-  if game.current.mirror_line() is some(line) {
+  if (@foreseen else game.current.mirror_line()) is some(line) {
     // The posts may be next to each other, so this goes far past both, and is cut off at the
     // ground.
     (across, up) = (line.across() * grid.last_column, line.up() * grid.last_column)

@@ -1,5 +1,5 @@
 import test_tabs { BrowserTab, css, open_tab }
-import ./player { click_at, drag_line, number }
+import ./player { click_at, drag_line, number, point_to }
 
 with test_tabs
 
@@ -24,7 +24,13 @@ test "posts in line are accepted, with a warning that lasts until the flash" {
   tab = open_tab("/?storm=supercell-1")
   click_at(tab, 1, 5)
   expect warnings(tab) == (false, false)
+  point_to(tab, 19, 5)
+  expect warnings(tab) == (true, false) and heights(tab) == ["5.00", "5.00"]
+  point_to(tab, 1, 9)
+  expect warnings(tab) == (false, false)
+
   click_at(tab, 19, 5)
+  point_to(tab, 19, 9)
   expect warnings(tab) == (true, true) and heights(tab) == ["5.00", "5.00"]
   expect tab.texts(css(".coach strong")) == ["Select the claps."]
   for post in ["A", "B"] { tab.click("All arcs of post {post}") }
@@ -58,4 +64,47 @@ test "posts that stand side by side have a line across the whole cloud" {
   tab = open_tab("/?storm=tempest-412")
   for x in [20, 19, 18] { click_at(tab, x, 3) }
   expect heights(tab) == ["3.00", "3.00"]
+}
+
+test "no line is foreseen from inside the cloud, or while two posts are left" {
+  tab = open_tab("/?storm=tempest-412")
+  click_at(tab, 0, 5)
+  point_to(tab, 19, 5)
+  expect warnings(tab) == (false, false)
+  click_at(tab, 2, 5)
+  point_to(tab, 10, 5)
+  expect warnings(tab) == (false, false)
+  point_to(tab, 19, 5)
+  expect warnings(tab) == (true, false)
+  tab.hover(css("h1"))
+  expect warnings(tab) == (false, false)
+}
+
+test "the keyboard's cursor foresees a line too" {
+  tab = open_tab("/?storm=supercell-1")
+  for key in ["up", "enter", "up"] { tab.press_in(css("#sky"), key) }
+  expect warnings(tab) == (false, false)
+  tab.press("right")
+  expect warnings(tab) == (true, false) and heights(tab) == ["7.00", "19.00"]
+}
+
+test "after the flash, a post that's placed just to listen brings no warning" {
+  tab = open_tab("/?storm=supercell-1")
+  click_at(tab, 1, 5)
+  drag_line(tab, 5, 5, 6, 3)
+  tab.click("See the flash")
+  point_to(tab, 19, 5)
+  expect warnings(tab) == (false, false)
+  click_at(tab, 19, 5)
+  expect warnings(tab) == (false, false) and tab.count(css("#posts .mast")) == 2
+}
+
+test "the coach warns against lining up just when one post is left" {
+  (name, posts) = each(("supercell-1", 2), ("tempest-412", 3))
+  tab = open_tab("/?storm={name}")
+  for placed in 0..=posts {
+    if placed > 0 { click_at(tab, 1, 2 * placed) }
+    expect tab.has_text(css(".coach [role=status]"), "Don't line the posts up through the cloud.")
+      == (placed == posts - 1)
+  }
 }

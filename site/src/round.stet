@@ -90,6 +90,12 @@ pub fn Round.mirror_line(self) -> Stretch? {
   mirror.line_of(@posts.map(post => post.place), @storm.level.posts)
 }
 
+// The mirror line that one more post would make.
+pub fn Round.mirror_line_with(self, place: Point) -> Stretch? {
+  if @has_flashed or not @can_place(place) { return none }
+  mirror.line_of(@posts.map(post => post.place) + [place], @storm.level.posts)
+}
+
 // Any of these that the post didn't hear are left out.
 pub fn Round.set_arcs(edit self, index: Int, claps: [Clap]) {
   require 0 <= index < @posts.size
