@@ -131,3 +131,10 @@ test "on a touch screen of any width, each control is 44 px each way, and all of
     expect tab.bounding_boxes(css(".current span")).all(box => box.x + box.width <= F64(width))
   }
 }
+
+test "three cards and their controls fit a laptop's window" {
+  tab = open_tab("/?storm=tempest-412")
+  place_three_posts(tab)
+  last = tab.bounding_box(css(".trace-card.post-2"))
+  expect last.y + last.height - tab.bounding_box(css(".page")).y <= 800.0
+}

@@ -22,7 +22,7 @@ header button[aria-pressed="true"] { background: var(--post); color: var(--night
 
 /* The pins are above the drawing, and the seconds are below it. */
 .chart { position: relative; padding-block: 16px 10px }
-.chart svg { display: block; width: 100%; height: clamp(84px, (100dvh - 488px) / 3, 180px) }
+.chart svg { display: block; width: 100%; height: clamp(84px, (100dvh - 392px) / 3, 180px) }
 
 path { stroke-linejoin: round; vector-effect: non-scaling-stroke }
 
@@ -92,6 +92,11 @@ path { stroke-linejoin: round; vector-effect: non-scaling-stroke }
 
 .chart:has(.marker) .second { color: transparent }
 .late span { right: 1px }
+
+/* Beside the sky, three cards and their steppers share the window's height. */
+@media (width >= 800px) and (orientation: landscape) {
+  .chart svg { height: clamp(84px, (100dvh - 488px) / 3, 180px) }
+}
 
 @media (width < 960px) {
   .trace-card { padding-inline: 10px }
