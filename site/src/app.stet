@@ -4,6 +4,7 @@ import widgets/dialog { ConfirmDialog }
 import widgets/shortcuts
 import widgets/toasts { ToastList }
 import widgets/tooltips { Tooltips }
+import ./bests
 import ./coach { Coach }
 import ./commands
 import ./flash { Result }
@@ -28,6 +29,15 @@ claim never uses Storm.bolt except [Round.new]
 // it.
 claim never uses Round.flash except [game.flash, Progress.resume]
 claim never uses Progress.resume except [game.opening_round, game.catch_up]
+
+// Only a flash uses up a storm, and only a flash can set a best score.
+claim never uses bests.note_flash except [game.flash]
+claim never uses bests.record except [game.flash]
+
+// A score is offered as a best only when its storm has just flashed for the first time.
+claim before bests.record(level, _) {
+  any bests.note_flash(flashed) returned true { level == flashed.level }
+}
 
 // A round that's under way is given up only if the player has agreed to that.
 claim before game.start(_) {

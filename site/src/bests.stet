@@ -22,7 +22,16 @@ pub fn refresh_seen() { @seen.read_again() }
 
 // Remembers that a storm has flashed, and returns whether that's its first flash in this browser.
 // This goes by what's saved now, since another tab may have flashed it after this one opened it.
-pub fn note_flash(storm: Storm) -> Bool { @seen.change(all => all.add(storm)) }
+pub fn note_flash(storm: Storm) -> Bool { @seen.change(all => remember(edit all, storm)) }
+
+fn remember(edit storms: Set<Storm>, storm: Storm) -> Bool {
+  claim result == not old storms.has(storm)
+  claim every other: Storm {
+    storms.has(other) == (other == storm or old storms.has(other))
+  }
+
+  storms.add(storm)
+}
 
 pub fn record(level: Level, points: Percent) {
   @saved.change(all => {

@@ -84,10 +84,7 @@ fn play_strike(index: Int) {
 
 pub fn set_arcs(index: Int, claps: [Clap]) { @current.set_arcs(index, claps) }
 
-pub fn toggle_arc(index: Int, clap: Clap) {
-  arcs = @current.posts[index].arcs
-  set_arcs(index, if arcs.has(clap) { arcs.filter(other => other != clap) } else { arcs + [clap] })
-}
+pub fn toggle_arc(index: Int, clap: Clap) { @current.toggle_arc(index, clap) }
 
 pub fn draw(line: Stretch) {
   proved require line.is_in_cloud()
@@ -122,11 +119,9 @@ fn revise(change: fn(edit Sketch, edit undo.History<Sketch>)) {
 
 // As in a real storm, the thunder follows the flash.
 pub fn flash() {
-  is_first = bests.note_flash(@current.storm)
+  flashed = @current.storm
+  is_first = bests.note_flash(flashed)
   @current.flash(was_seen_before: not is_first)
-  if is_first and @current.score() is some(score) {
-    bests.record(@current.storm.level, score.points())
-  }
-
+  if is_first and @current.score() is some(score) { bests.record(flashed.level, score.points()) }
   if not @current.posts.is_empty() { play_strike(0) }
 }

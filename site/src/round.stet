@@ -86,12 +86,26 @@ pub fn Round.place_post(edit self, place: Point) -> Bool {
 
 // The player is warned of a mirror line only until the flash.
 pub fn Round.mirror_line(self) -> Stretch? {
+  claim result
+    == if @has_flashed {
+      none
+    } else {
+      mirror.line_of(@posts.map(post => post.place), @storm.level.posts)
+    }
+
   if @has_flashed { return none }
   mirror.line_of(@posts.map(post => post.place), @storm.level.posts)
 }
 
 // The mirror line that one more post would make.
 pub fn Round.mirror_line_with(self, place: Point) -> Stretch? {
+  claim result
+    == if @can_place(place) and not @has_flashed {
+      mirror.line_of(@posts.map(post => post.place) + [place], @storm.level.posts)
+    } else {
+      none
+    }
+
   if @has_flashed or not @can_place(place) { return none }
   mirror.line_of(@posts.map(post => post.place) + [place], @storm.level.posts)
 }
@@ -106,6 +120,20 @@ pub fn Round.set_arcs(edit self, index: Int, claps: [Clap]) {
   claim @posts[index].arcs == (old @posts)[index].trace.claps().filter(clap => claps.has(clap))
 
   @posts[index].arcs = @posts[index].trace.claps().filter(clap => claps.has(clap))
+}
+
+// Switches one clap that the post heard, and no other.
+pub fn Round.toggle_arc(edit self, index: Int, clap: Clap) {
+  require 0 <= index < @posts.size
+  claim identical(self, Round { ..old self, posts: @posts })
+  claim @posts.size == old @posts.size and @posts[index].place == (old @posts)[index].place
+  claim every i, post in @posts { i == index or post == (old @posts)[i] }
+  claim every heard in @posts[index].trace.claps() {
+    (@posts[index].arcs.has(heard) != (old @posts)[index].arcs.has(heard)) == (heard == clap)
+  }
+
+  arcs = @posts[index].arcs
+  @set_arcs(index, if arcs.has(clap) { arcs.filter(other => other != clap) } else { arcs + [clap] })
 }
 
 // Once the bolt has been seen, the sketch can't be touched up.
@@ -210,4 +238,13 @@ pub proof fn every_kink_can_glow(round: Round, kink: Point) {
   prove every post in round.posts { post.has_arc_through(kink) } by {
     thunder.every_kink_has_an_arc(round.bolt, post.place)
   }
+}
+
+// No mirror line, shown or foreseen, is a clue: the same posts have the same one in any storm.
+pub proof fn mirror_is_no_clue(one: Round, other: Round, next: Point) {
+  require one.storm.level == other.storm.level and one.has_flashed == other.has_flashed
+  require one.posts.map(post => post.place) == other.posts.map(post => post.place)
+
+  claim one.mirror_line() == other.mirror_line()
+  claim one.mirror_line_with(next) == other.mirror_line_with(next)
 }
