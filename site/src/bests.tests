@@ -170,3 +170,34 @@ test "once every storm that isn't open has been seen, one of those is dealt" {
   flash_a_scribble(tab)
   expect tab.is_visible(warning)
 }
+
+test "tabs that take turns with two storms each remember the other's flash" {
+  set_time_limit(120s)
+  tabs = [1, 2, 1, 2].map(number => open_tab("/?storm=spark-{number}"))
+  drag_line(tabs[0], 11, 11, 8, 8)
+  drag_line(tabs[1], 16, 0, 16, 1)
+  draw_first_spark(tabs[2])
+  draw_second_spark(tabs[3])
+  for tab in tabs { tab.click("See the flash") }
+  expect tabs.map(tab => outcome(tab)) == [
+    ("29", false, "best 29"),
+    ("0", false, "best 29"),
+    ("100", true, "best 29"),
+    ("100", true, "best 29"),
+  ]
+}
+
+test "a browser has room to remember all 39,996 storms" {
+  set_time_limit(120s)
+  all = Level.all.flat_map(level => List.filled_by(storm.last_number, i => Storm {
+    level,
+    number: i + 1,
+  }))
+
+  tab = open_blank_tab()
+  tab.store(:local, "seen", json.encode(all[1..].list()))
+  tab.visit("/")
+  flash_for_29(tab)
+  expect tab.address() == "/?storm=spark-1" and outcome(tab) == ("29", false, "best 29")
+  expect json.decode<Set<Storm>>(tab.stored(:local, "seen") else "").size == 39_996
+}
