@@ -13,6 +13,8 @@ pub data Post { place: Point, trace: Trace, arcs: List<Clap> = [] }
 pub type Round {
   pub readonly storm: Storm,
   bolt: Figure,
+  // In a chase, how many posts can be spared for this storm. A single storm has none.
+  pub readonly allowance: Size?,
   pub readonly posts: List<Post> = [],
   pub readonly sketch: Figure = Figure(),
   pub readonly has_flashed: Bool = false,
@@ -23,6 +25,7 @@ pub type Round {
   claim @bolt == Figure.of(@storm.bolt().stretches)
   claim every post in @posts { post.trace == hear(@bolt, post.place) }
   claim @posts.size <= @storm.level.posts
+  claim if @allowance is some(spared) and not @has_flashed { @posts.size <= spared }
   claim every post in @posts { post.place.is_clear_of_cloud() }
   claim every later in 0..@posts.size {
     every earlier in 0..later { @posts[earlier].place != @posts[later].place }
@@ -34,14 +37,31 @@ pub type Round {
   claim @bolt.is_in_cloud() and @sketch.is_in_cloud()
   claim if @was_seen_before { @has_flashed }
 
-pub fn Round.new(storm: Storm) -> Round {
+pub fn Round.new(storm: Storm, allowance: Size? = none) -> Round {
   claim result.storm == storm and result.posts.is_empty() and result.sketch.is_empty()
-  claim not result.has_flashed
+  claim result.allowance == allowance and not result.has_flashed
 
-  Round { storm, bolt: Figure.of(storm.bolt().stretches) }
+  Round { storm, bolt: Figure.of(storm.bolt().stretches), allowance }
 }
 
-pub fn Round.posts_left(self) -> Int { @storm.level.posts - @posts.size }
+pub fn Round.is_in_chase(self) -> Bool { @allowance is not none }
+
+// How many more posts the round would accept now. After the flash, they cost a chase nothing.
+pub fn Round.posts_left(self) -> Int {
+  if @allowance is some(spared) and not @has_flashed {
+    min(spared, @storm.level.posts) - @posts.size
+  } else {
+    @storm.level.posts - @posts.size
+  }
+}
+
+// How many posts have to agree for a point to glow or a mirror line to show, once `placed` of them
+// stand. A chase can't afford to wait for all of the level's.
+fn Round.quorum(self, placed: Int) -> Int {
+  claim result == if @allowance is none { @storm.level.posts } else { max(placed, 1) }
+
+  if @is_in_chase() { max(placed, 1) } else { @storm.level.posts }
+}
 
 // Whether there's work that would be lost by leaving.
 pub fn Round.is_under_way(self) -> Bool {
@@ -60,6 +80,7 @@ pub fn Round.can_place(self, place: Point) -> Bool {
   claim result
     == (place.is_clear_of_cloud()
       and @posts.size < @storm.level.posts
+      and (if @allowance is some(spared) { @has_flashed or @posts.size < spared } else { true })
       and every post in @posts { post.place != place })
 
   place.is_clear_of_cloud() and @posts_left() > 0 and @post_at(place) is none
@@ -90,24 +111,24 @@ pub fn Round.mirror_line(self) -> Stretch? {
     == if @has_flashed {
       none
     } else {
-      mirror.line_of(@posts.map(post => post.place), @storm.level.posts)
+      mirror.line_of(@posts.map(post => post.place), @quorum(@posts.size))
     }
 
   if @has_flashed { return none }
-  mirror.line_of(@posts.map(post => post.place), @storm.level.posts)
+  mirror.line_of(@posts.map(post => post.place), @quorum(@posts.size))
 }
 
 // The mirror line that one more post would make.
 pub fn Round.mirror_line_with(self, place: Point) -> Stretch? {
   claim result
     == if @can_place(place) and not @has_flashed {
-      mirror.line_of(@posts.map(post => post.place) + [place], @storm.level.posts)
+      mirror.line_of(@posts.map(post => post.place) + [place], @quorum(@posts.size + 1))
     } else {
       none
     }
 
   if @has_flashed or not @can_place(place) { return none }
-  mirror.line_of(@posts.map(post => post.place) + [place], @storm.level.posts)
+  mirror.line_of(@posts.map(post => post.place) + [place], @quorum(@posts.size + 1))
 }
 
 // Any of these that the post didn't hear are left out.
@@ -171,18 +192,20 @@ pub fn Round.score(self) -> Score? {
 }
 
 // A point in the cloud, and how many posts have an arc through it. It glows if that's all the posts
-// that the level has.
+// that the level has, or in a chase, all those placed so far.
 pub data Crossing { key point: Point, posts: Int, glows: Bool }
 
 spec fn Post.has_arc_through(self, point: Point) -> Bool {
   any clap in @arcs { clap.could_be_from(point, @place) }
 }
 
-// The points where the arcs of two or more posts agree.
+// The points where the arcs of two or more posts agree, or those on the arcs of a chase's lone
+// post.
 pub fn Round.crossings(self) -> List<Crossing> {
+  spec least = if @is_in_chase() and @posts.size <= 1 { 1 } else { 2 }
   claim every point: Point {
     result.any(crossing => crossing.point == point)
-      == (point.is_in_cloud() and @posts.count(post => post.has_arc_through(point)) >= 2)
+      == (point.is_in_cloud() and @posts.count(post => post.has_arc_through(point)) >= least)
   }
 
   claim every crossing in result {
@@ -192,29 +215,30 @@ pub fn Round.crossings(self) -> List<Crossing> {
   claim every point: Point {
     result.any(crossing => crossing.point == point and crossing.glows)
       == (point.is_in_cloud()
-        and @posts.size == @storm.level.posts
+        and (if @is_in_chase() { @posts.size >= 1 } else { @posts.size == @storm.level.posts })
         and @posts.all(post => post.has_arc_through(point)))
   }
 
   proof grid.cloud_points_are_the_cloud()
+  quorum = @quorum(@posts.size)
   var found = List<Crossing>()
   for i, point in grid.cloud_points {
     invariant every crossing in found {
       crossing.point.is_in_cloud()
-        and crossing.posts >= 2
+        and crossing.posts >= least
         and crossing.posts == @posts.count(post => post.has_arc_through(crossing.point))
-        and crossing.glows == (crossing.posts == @storm.level.posts)
+        and crossing.glows == (crossing.posts == quorum)
     }
 
     invariant every done in grid.cloud_points[..i] {
-      if @posts.count(post => post.has_arc_through(done)) >= 2 {
+      if @posts.count(post => post.has_arc_through(done)) >= least {
         found.any(crossing => crossing.point == done)
       }
     }
 
     count = posts_agreeing_on(point, @posts)
-    if count >= 2 {
-      found.push(Crossing { point, posts: count, glows: count == @storm.level.posts })
+    if count >= min(quorum, 2) {
+      found.push(Crossing { point, posts: count, glows: count == quorum })
     }
   }
 
@@ -228,8 +252,11 @@ pub fn posts_agreeing_on(point: Point, posts: [Post]) -> Int {
 }
 
 // No player is misled: once all the posts are placed and all their arcs drawn, every kink glows.
+// In a chase, one post is enough.
 pub proof fn every_kink_can_glow(round: Round, kink: Point) {
-  require round.posts.size == round.storm.level.posts and round.bolt.has_kink_at(kink)
+  require round.posts.size == round.storm.level.posts
+    or (round.is_in_chase() and round.posts.size >= 1)
+  require round.bolt.has_kink_at(kink)
   require every post in round.posts { post.arcs == post.trace.claps() }
   require every post in round.posts { hear(round.bolt, post.place) returns _ }
 
@@ -243,6 +270,7 @@ pub proof fn every_kink_can_glow(round: Round, kink: Point) {
 // No mirror line, shown or foreseen, is a clue: the same posts have the same one in any storm.
 pub proof fn mirror_is_no_clue(one: Round, other: Round, next: Point) {
   require one.storm.level == other.storm.level and one.has_flashed == other.has_flashed
+  require one.allowance == other.allowance
   require one.posts.map(post => post.place) == other.posts.map(post => post.place)
 
   claim one.mirror_line() == other.mirror_line()

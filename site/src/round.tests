@@ -64,3 +64,39 @@ test "the bolt and the score are hidden until the flash, and then the sketch is 
   round.set_sketch(round.revealed_bolt() else panic("the flash shows the bolt"))
   expect round.score() == Score { found: 0, on_target: 0 }
 }
+
+test "an allowance limits the posts until the flash, and the level always does" {
+  (allowance, accepted) = each((1, 1), (2, 2), (3, 3), (6, 3))
+  var round = Round(first_spark, allowance: allowance)
+  for row in 0..5 { expect round.place_post(at(0, row)) == (row < accepted) }
+
+  round.flash(was_seen_before: false)
+  for row in 0..5 { expect round.place_post(at(20, row)) == (accepted + row < 3) }
+}
+
+fn glowing(round: Round) -> List<Point> {
+  round.crossings().filter(crossing => crossing.glows).map(crossing => crossing.point)
+}
+
+test "in a chase, every kink glows once all the posts so far have their arcs" (storm: Storm) {
+  var round = Round(storm, allowance: 3)
+  expect round.crossings().is_empty()
+  for i, place in [at(1, 4), at(19, 2), at(12, 13)][..storm.level.posts] {
+    expect round.place_post(place) and glowing(round).is_empty()
+    round.set_arcs(i, round.posts[i].trace.claps())
+    expect round.bolt.kinks().all(kink => glowing(round).has(kink))
+  }
+}
+
+test "in a chase, two posts make a mirror line, which is foreseen only where one would go" {
+  allowance = each(1, 2, 3)
+  var round = Round(first_spark, allowance: allowance)
+  expect round.mirror_line_with(at(1, 5)) is none and round.place_post(at(1, 5))
+  expect round.mirror_line() is none
+  expect (round.mirror_line_with(at(19, 5)) is not none) == (allowance >= 2)
+  if not round.place_post(at(19, 5)) { return }
+
+  expect round.mirror_line() == line(1, 5, 19, 5) and round.mirror_line_with(at(12, 13)) is none
+  expect (round.mirror_line_with(at(0, 5)) is not none) == (allowance == 3)
+  if round.place_post(at(12, 13)) { expect round.mirror_line() is none }
+}
