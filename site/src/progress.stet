@@ -1,10 +1,11 @@
 // What's saved of a round. It has only the player's moves, and the round is rebuilt by making them
-// again, so nothing that's been saved can break a round's rules.
+// again, so nothing that's been saved can break a round's rules. A chase is saved as its rounds.
 import json { Json }
+import ./chase { Chase }
 import ./figure { Figure }
 import ./grid { Point }
 import ./round { Post, Round }
-import ./storm { Storm }
+import ./storm { Number, Storm }
 import ./stretch { Stretch }
 import ./thunder { Clap }
 
@@ -14,6 +15,7 @@ pub data Progress {
   lines: List<Stretch>,
   has_flashed: Bool,
   was_seen_before: Bool = false,
+  allowance: Size? = none,
 }
 
 pub Progress is Json
@@ -28,14 +30,18 @@ pub fn Progress.of(played: Round) -> Progress {
     lines: played.sketch.links,
     has_flashed: played.has_flashed,
     was_seen_before: played.was_seen_before,
+    allowance: played.allowance,
   }
 }
 
 // Whether a round would accept all of the saved posts.
 spec fn Progress.has_legal_posts(self) -> Bool {
-  @posts.size <= @storm.level.posts and every i, post in @posts {
-    post.place.is_clear_of_cloud() and every earlier in 0..i { @posts[earlier].place != post.place }
-  }
+  @posts.size <= @storm.level.posts
+    and (@has_flashed or @posts.size <= (@allowance else @posts.size))
+    and every i, post in @posts {
+      post.place.is_clear_of_cloud()
+        and every earlier in 0..i { @posts[earlier].place != post.place }
+    }
 }
 
 spec fn are_restored(posts: [Post], saved: [PlacedPost]) -> Bool {
@@ -47,19 +53,22 @@ spec fn are_restored(posts: [Post], saved: [PlacedPost]) -> Bool {
 
 pub fn Progress.resume(self) -> Round {
   claim result.storm == @storm and result.has_flashed == @has_flashed
+  claim result.allowance == @allowance
   claim result.was_seen_before == (@has_flashed and @was_seen_before)
   claim result.sketch.is_drawn_by(@lines.filter(line => line.is_in_cloud()))
   claim if @has_legal_posts() { are_restored(result.posts, @posts) }
 
-  var resumed = Round(@storm)
+  var resumed = Round(@storm, allowance: @allowance)
+  resumed.set_sketch(Figure.of(@lines.filter(line => line.is_in_cloud())))
+
+  // The posts come after the flash, since some may be free ones that are over a chase's allowance.
+  if @has_flashed { resumed.flash(@was_seen_before) }
   for i, post in @posts {
     invariant if @has_legal_posts() { are_restored(resumed.posts, @posts[..i]) }
 
     if resumed.place_post(post.place) { resumed.set_arcs(resumed.posts.size - 1, post.arcs) }
   }
 
-  resumed.set_sketch(Figure.of(@lines.filter(line => line.is_in_cloud())))
-  if @has_flashed { resumed.flash(@was_seen_before) }
   resumed
 }
 
@@ -70,4 +79,33 @@ pub proof fn nothing_is_lost(played: Round) {
   }
 
   figure.links_redraw_it(Progress.of(played).resume().sketch, played.sketch)
+}
+
+pub data ChaseProgress { flashed: List<Progress>, round: Progress }
+pub ChaseProgress is Json
+
+pub fn ChaseProgress.of(played: Chase) -> ChaseProgress {
+  ChaseProgress {
+    flashed: played.flashed.map(done => Progress.of(done)),
+    round: Progress.of(played.round),
+  }
+}
+
+pub fn ChaseProgress.number(self) -> Number { @round.storm.number }
+
+// Returns none if what was saved breaks a chase's rules.
+pub fn ChaseProgress.resume(self) -> Chase? {
+  Chase.of(@flashed.map(done => done.resume()), @round.resume())
+}
+
+// What's saved of a chase brings back that very chase, so a reload returns no post.
+pub proof fn no_chase_is_lost(played: Chase) {
+  claim if ChaseProgress.of(played) returns saved {
+    if saved.resume() returns resumed { resumed == played }
+  }
+
+  nothing_is_lost(played.round)
+  prove every done in played.flashed { Progress.of(done).resume() == done } by {
+    nothing_is_lost(done)
+  }
 }

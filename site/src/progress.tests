@@ -1,4 +1,5 @@
 import ./shapes { at, line }
+import ./sketch { Sketch }
 
 test "any saved moves give a round that saves and resumes as itself" (saved: Progress) {
   played = saved.resume()
@@ -48,4 +49,49 @@ test "saved lines that leave the cloud are left out, and so are arcs that weren'
 
   expect saved.resume().sketch.links == [line(5, 5, 6, 3)]
   expect saved.resume().posts[0].arcs == [heard]
+}
+
+fn save_and_resume(played: Chase) -> Chase? {
+  json.decode<ChaseProgress>(json.encode(ChaseProgress.of(played))).resume()
+}
+
+test "a chase is the same after it's been saved as text, at every step and with free posts" {
+  spending = each([3, 1, 1, 1], [0, 0, 3, 2], [1, 2, 0, 0])
+  var played = Chase(412)
+  for i, spent in spending {
+    for row in 0..=3 {
+      if row == spent {
+        played.make(:set_sketch(Sketch(Figure.of([line(8, 11, 9, i)]))))
+        played.flash(was_seen_before: i == 2)
+      }
+
+      played.make(:place_post(at(1, row)))
+      played.make(:set_arcs(0, played.round.posts[0].trace.claps()[1..].list()))
+      expect save_and_resume(played) == played
+    }
+
+    played.go_on()
+    expect save_and_resume(played) == played
+  }
+
+  expect played.posts_spent() == spending.sum()
+}
+
+test "a saved chase that skips a storm, mixes two chases or has too many posts isn't resumed" {
+  var played = Chase(1)
+  for row in 0..3 { played.make(:place_post(at(1, row))) }
+  played.flash(was_seen_before: false)
+  played.go_on()
+
+  var saved = ChaseProgress.of(played)
+  expect saved.resume() is not none
+  match each(1..=5) {
+    1 => saved.round.storm.level = :tempest
+    2 => saved.flashed[0].storm.number = 2
+    3 => saved.flashed[0].has_flashed = false
+    4 => saved.round.allowance = 2
+    else => saved.round.allowance = none
+  }
+
+  expect saved.resume() is none
 }
