@@ -12,6 +12,9 @@ main {
   gap: 10px 16px;
 }
 
+/* A chase's bar shares the coach's row, over the traces. */
+main.chasing > :global(.coach) { grid-column: 1 }
+
 .board, .panel { display: grid; grid-template-columns: minmax(0, 1fr); gap: 10px }
 
 @media (width < 800px), (orientation: portrait) {

@@ -5,6 +5,7 @@ import widgets/shortcuts
 import widgets/toasts { ToastList }
 import widgets/tooltips { Tooltips }
 import ./bests
+import ./chase_bar { ChaseBar, NextStorm }
 import ./coach { Coach }
 import ./commands
 import ./flash { Result }
@@ -12,6 +13,7 @@ import ./game
 import ./help { Help }
 import ./lessons { Lessons }
 import ./mirror_warning { MirrorNote }
+import ./play { Play }
 import ./playback
 import ./progress { Progress }
 import ./round { Round }
@@ -28,7 +30,7 @@ claim never uses Storm.bolt except [Round.new]
 // Nor may anything peek by flashing a spare round. Only the player's flash, or a saved one, shows
 // it.
 claim never uses Round.flash except [game.flash, Progress.resume]
-claim never uses Progress.resume except [game.opening_round, game.catch_up]
+claim never uses Progress.resume except [game.opening_play, game.catch_up]
 
 // Only a flash uses up a storm, and only a flash can set a best score.
 claim never uses bests.note_flash except [game.flash]
@@ -39,9 +41,9 @@ claim before bests.record(level, _) {
   any bests.note_flash(flashed) returned true { level == flashed.level }
 }
 
-// A round that's under way is given up only if the player has agreed to that.
+// A round or a chase that's under way is given up only if the player has agreed to that.
 claim before game.start(_) {
-  Round.is_under_way returned false or dialog.confirm returned true
+  Play.is_under_way returned false or dialog.confirm returned true
 }
 
 with Speaker = WebAudio {}
@@ -67,13 +69,17 @@ view Page() {
       </button>
       <Help/>
     </header>
-    <main>
+    <main class.chasing={game.current_chase is not none}>
       <Coach/>
+      if game.current_chase is some(chase) { <ChaseBar chase={chase}/> }
       <div class="board">
         <Sky/>
         if game.current.score() is some(score) {
           <Result score={score} was_seen_before={game.current.was_seen_before}>
-            <WhatNext points={score.points()}/>
+            match game.played {
+              :single(_) => <WhatNext points={score.points()}/>
+              :chase(chase) => if not chase.is_finished() { <NextStorm/> }
+            }
           </Result>
         } else {
           <Toolbar/>
@@ -82,7 +88,7 @@ view Page() {
       <div class="panel">
         <MirrorNote/>
         if game.current.posts.is_empty() { <Lessons/> }
-        for i, post in game.current.posts key post.place {
+        for i, post in game.current.posts key (game.current.storm, post.place) {
           <TraceCard post={post} own={game.own_traces[i]} index={i}/>
         }
       </div>

@@ -1,15 +1,18 @@
-// The round that's being played. Every change to it goes through this file.
+// The single storm or the chase that's being played. Every change to it goes through this file.
 import router
 import storage
 import extra/undo
+import widgets/toasts
 import ./bests
+import ./chase { Chase }
 import ./grid { Point }
+import ./play { Play }
 import ./playback
-import ./progress { Progress }
+import ./progress { ChaseProgress, Progress }
 import ./round { Round }
 import ./rounds { Rounds }
 import ./sketch { Sketch }
-import ./storm { Level, Storm }
+import ./storm { Level, Number, Storm }
 import ./stretch { Stretch }
 import ./thunder { Clap, hear }
 
@@ -20,43 +23,72 @@ live only_round = storage.slot<Progress?>("round", none, area: :session)
 live saved =
   storage.slot("rounds", Rounds(@only_round.value), area: :session, on.outside_change: catch_up())
 
-pub var current = opening_round()
+pub var played = opening_play()
+pub live current = @played.round()
+pub live current_chase = if @played is :chase(chase) { some(chase) } else { none }
 pub var history = undo.History<Sketch>.new()
 
 // What each post would hear if the sketch were the bolt.
 pub live own_traces = @current.posts.map(post => hear(@current.sketch, post.place))
 
-// The address always names the storm, so that it can be shared.
-tested claim router.query("storm") == @current.storm.name()
-
-task name_storm_in_address {
-  restart on @current.storm, router.url
-
-  router.replace("?storm={@current.storm.name()}")
+// The address always names just the storm or the chase, so that it can be shared.
+tested claim (router.query("storm"), router.query("chase")) == match @played {
+  :single(round) => (some(round.storm.name()), none)
+  :chase(chase) => (none, some("{chase.number()}"))
 }
 
-task save_round {
-  restart on @current
+task name_play_in_address {
+  restart on @current.storm, @current.is_in_chase(), router.url
 
-  latest = Progress.of(@current)
-  @saved.change(all => all.keep(latest))
+  match @played {
+    :single(round) => router.replace("?storm={round.storm.name()}")
+    :chase(chase) => router.replace("?chase={chase.number()}")
+  }
 }
 
-fn opening_round() -> Round {
+task save_play {
+  restart on @played
+
+  match @played {
+    :single(round) => {
+      latest = Progress.of(round)
+      @saved.change(all => all.keep(latest))
+    }
+    :chase(chase) => {
+      latest = ChaseProgress.of(chase)
+      @saved.change(all => all.keep_chase(latest))
+    }
+  }
+}
+
+fn opening_play() -> Play {
+  if storm.read_number(router.query("chase") else "") is some(number) {
+    return :chase(open_chase(number))
+  }
+
   chosen = storm.named(router.query("storm") else "") else random_storm(:spark)
-  if @saved.value.at(chosen) is some(earlier) { earlier.resume() } else { Round(chosen) }
+  :single(if @saved.value.at(chosen) is some(earlier) { earlier.resume() } else { Round(chosen) })
 }
 
-// Back may wake this page after a later one in the same tab has played on.
+fn open_chase(number: Number) -> Chase {
+  @saved.value.chase_at(number)?.resume() else Chase(number)
+}
+
+// Back may wake this page after a later one in the same tab has played on, or given its chase up.
 fn catch_up() {
-  latest = @saved.value.at(@current.storm) else return
-  if latest != Progress.of(@current) { take_up(latest.resume()) }
+  if @current_chase is some(chase) {
+    latest = open_chase(chase.number())
+    if latest != chase { take_up(:chase(latest)) }
+  } else {
+    latest = @saved.value.at(@current.storm) else return
+    if latest != Progress.of(@current) { take_up(:single(latest.resume())) }
+  }
 }
 
-fn take_up(take next: Round) {
+fn take_up(take next: Play) {
   playback.stop()
   @history.clear()
-  @current = next
+  @played = next
 }
 
 fn random_storm(level: Level) -> Storm {
@@ -64,27 +96,52 @@ fn random_storm(level: Level) -> Storm {
   choices[Random.below(choices.size)]
 }
 
-// Gives up the round that's being played, for a new one.
+// Gives up the round or the chase that's being played, for a new one.
 pub fn start(level: Level) {
-  given_up = @current.storm
+  (given_up, was_chase) = (@current.storm, @current_chase is not none)
   bests.refresh_seen()
-  take_up(Round(random_storm(level)))
-  @saved.change(all => all.forget(given_up))
+  take_up(:single(Round(random_storm(level))))
+  @saved.change(all => if was_chase {
+    all.forget_chase(given_up.number)
+  } else {
+    all.forget(given_up)
+  })
+}
+
+pub fn go_on() {
+  var chase = @current_chase else return
+  chase.go_on()
+  take_up(:chase(chase))
 }
 
 // Places a post if there's room for one, and plays what the post at that place hears.
 pub fn listen_at(place: Point) {
-  _ = @current.place_post(place)
-  if @current.post_at(place) is some(index) { play_strike(index) }
+  @played.make(:place_post(place))
+  if @current.post_at(place) is some(index) {
+    play_strike(index)
+  } else if @current_chase is some(chase) {
+    toasts.show(why_no_more_posts(chase))
+  }
+}
+
+fn why_no_more_posts(chase: Chase) -> Text {
+  level = chase.round.storm.level
+  if chase.round.has_flashed or chase.posts_left() > chase.storms_to_come() {
+    "A {level.title} takes at most {level.posts} posts."
+  } else if chase.storms_to_come() > 0 {
+    "There's no post to spare. One is held back for each storm still to come."
+  } else {
+    "The chase has no posts left."
+  }
 }
 
 fn play_strike(index: Int) {
   playback.play(:strike(index), @current.posts[index].trace, @current.posts[index].place)
 }
 
-pub fn set_arcs(index: Int, claps: [Clap]) { @current.set_arcs(index, claps) }
+pub fn set_arcs(index: Int, claps: [Clap]) { @played.make(:set_arcs(index, claps)) }
 
-pub fn toggle_arc(index: Int, clap: Clap) { @current.toggle_arc(index, clap) }
+pub fn toggle_arc(index: Int, clap: Clap) { @played.make(:toggle_arc(index, clap)) }
 
 pub fn draw(line: Stretch) {
   proved require line.is_in_cloud()
@@ -114,14 +171,14 @@ fn revise(change: fn(edit Sketch, edit undo.History<Sketch>)) {
 
   // The thunder of the old sketch would no longer match the picture.
   if playback.recording is some(:sketch(_)) { playback.stop() }
-  @current.set_sketch(sketch.figure)
+  @played.make(:set_sketch(sketch))
 }
 
 // As in a real storm, the thunder follows the flash.
 pub fn flash() {
   flashed = @current.storm
   is_first = bests.note_flash(flashed)
-  @current.flash(was_seen_before: not is_first)
+  @played.flash(was_seen_before: not is_first)
   if is_first and @current.score() is some(score) { bests.record(flashed.level, score.points()) }
   if not @current.posts.is_empty() { play_strike(0) }
 }

@@ -55,3 +55,20 @@ pub fn draw_second_spark(tab: BrowserTab) {
   drag_line(tab, 7, 4, 8, 0)
   drag_line(tab, 4, 7, 7, 6)
 }
+
+// What a chase's bar says: the stage, its level, the posts left and the total.
+pub fn standing(tab: BrowserTab) -> Text {
+  tab.texts(css(".chase-bar strong, .chase-bar p:first-child span")).join(", ")
+}
+
+// One stretch of each bolt of chase 1. They score 29, 16, 10 and 15.
+const short_lines = [(11, 11, 8, 8), (8, 11, 7, 8), (10, 11, 12, 10), (7, 11, 10, 9)]
+
+pub fn flash_short_line(tab: BrowserTab, stage: Int) {
+  (x1, y1, x2, y2) = short_lines[stage - 1]
+  drag_line(tab, x1, y1, x2, y2)
+  tab.click("See the flash")
+}
+
+// It's pressed by keyboard, since a click so soon after See the flash is taken for a double click.
+pub fn next_storm(tab: BrowserTab) { tab.press_in("Next storm", "enter") }

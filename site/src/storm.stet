@@ -28,8 +28,10 @@ pub fn Storm.name(self) -> Text { "{@level.name}-{@number}" }
 // Reads a name such as "squall-412".
 pub fn named(name: Str) -> Storm? {
   (level, some(number)) = name.cut('-') else return none
-  Storm { level: try Level.from_name(level), number: try Number.of(try number.to_int()) }
+  Storm { level: try Level.from_name(level), number: try read_number(number) }
 }
+
+pub fn read_number(text: Str) -> Number? { Number.of(try text.to_int()) }
 
 // Links depend on this, so it draws only by calls that `random` keeps the same between releases.
 pub fn Storm.bolt(self) -> Bolt {

@@ -10,7 +10,7 @@ import ./storm { Level }
 action start(level: Level) {
   skip if running
 
-  if game.current.is_under_way() {
+  if game.played.is_under_way() {
     is_sure = await dialog.confirm(
       "Leave this storm?",
       detail: "Your posts and your sketch will be lost.",

@@ -1,0 +1,36 @@
+// Where a chase stands, and the way on to its next storm.
+import icons { Icon }
+import ./chase { Chase, post_count, storm_count }
+import ./game
+import ./pen
+
+pub view ChaseBar(chase: Chase) {
+  <section class="chase-bar" aria-label="Chase {chase.number()}" aria-live="polite">
+    <p>
+      <strong>"Storm {chase.stage()} of {storm_count}"</strong>
+      " "
+      <span>{chase.round.storm.level.title}</span>
+    </p>
+    <p>
+      <strong>"{chase.posts_left().with_noun("post", "posts")} left"</strong>
+      <span class="pips" aria-hidden="true">
+        for i in 0..post_count {
+          <i class.held={i < chase.storms_to_come()} class.spent={i >= chase.posts_left()}></i>
+        }
+      </span>
+    </p>
+    <p><strong class="total">"Total {chase.total}"</strong> " " <span>"so far"</span></p>
+  </section>
+}
+
+pub view NextStorm() {
+  <button class="primary" on.click={go_on()}>"Next storm"<Icon name={icons.arrow_right}/></button>
+}
+
+// The keyboard goes on in the sky. The cursor is put away, so that a second Enter spends no post.
+fn go_on() {
+  game.go_on()
+  pen.choose(:pencil)
+  pen.leave()
+  Window.focus("sky")
+}

@@ -1,0 +1,123 @@
+import test_tabs { BrowserTab, css, open_blank_tab, open_tab, role }
+import ./player { click_at, drag_line, flash_short_line, next_storm, point_to, sketch, standing }
+
+with test_tabs
+
+const glowing = css(".unanimous")
+const masts = css("#posts .mast")
+const held_back = "There's no post to spare. One is held back for each storm still to come."
+
+fn glows_at(tab: BrowserTab, x: Int, y: Int) -> Bool {
+  tab.count(css(".unanimous[cx='{40 + 40 * x}'][cy='{610 - 40 * y}']")) == 1
+}
+
+fn expect_just_the_kinks(tab: BrowserTab) {
+  expect [(11, 11), (8, 8), (9, 3), (8, 0), (6, 0)].all(((x, y)) => glows_at(tab, x, y))
+  expect tab.count(glowing) == 5 and standing(tab) == "Storm 1 of 4, Spark, 4 posts left, Total 0"
+}
+
+test "points glow from a chase's first post, and it's kept apart from the single storm" {
+  tab = open_tab("/?chase=1")
+  expect standing(tab) == "Storm 1 of 4, Spark, 6 posts left, Total 0"
+  click_at(tab, 1, 4)
+  tab.click("All arcs of post A")
+  expect tab.count(glowing) == 12 and standing(tab) == "Storm 1 of 4, Spark, 5 posts left, Total 0"
+  click_at(tab, 19, 2)
+  expect tab.count(glowing) == 0
+  tab.click("All arcs of post B")
+  expect_just_the_kinks(tab)
+  tab.reload()
+  expect_just_the_kinks(tab)
+
+  tab.visit("/?storm=spark-1")
+  expect tab.count(masts) == 0 and standing(tab) == ""
+  click_at(tab, 1, 4)
+  tab.click("All arcs of post A")
+  expect tab.count(glowing) == 0
+  tab.back()
+  expect_just_the_kinks(tab)
+}
+
+test "two posts make a mirror line in a chase, and a post that's held back is refused" {
+  tab = open_tab("/?chase=1")
+  (mirror, note) = (css(".mirror-line"), css(".mirror-note"))
+  click_at(tab, 1, 5)
+  point_to(tab, 19, 5)
+  expect tab.count(mirror) == 1 and tab.count(note) == 0
+  click_at(tab, 19, 5)
+  for post in ["A", "B"] { tab.click("All arcs of post {post}") }
+  expect tab.count(mirror) == 1 and tab.count(note) == 1 and tab.count(glowing) == 9
+  click_at(tab, 12, 13)
+  tab.click("All arcs of post C")
+  expect tab.count(mirror) == 0 and tab.count(note) == 0 and tab.count(glowing) == 5
+
+  flash_short_line(tab, 1)
+  next_storm(tab)
+  click_at(tab, 1, 4)
+  tab.click("All arcs of post A")
+  point_to(tab, 19, 2)
+  expect tab.count(glowing) == 24 and tab.count(mirror) == 0 and not tab.is_visible(held_back)
+  click_at(tab, 19, 2)
+  expect tab.count(masts) == 1 and tab.is_visible(held_back)
+  expect standing(tab) == "Storm 2 of 4, Squall, 2 posts left, Total 29"
+}
+
+test "posts after a flash are free, up to the level's number" {
+  tab = open_tab("/?chase=1")
+  click_at(tab, 1, 4)
+  flash_short_line(tab, 1)
+  for (x, y) in [(19, 2), (12, 13), (0, 0)] { click_at(tab, x, y) }
+  expect tab.is_visible("A Spark takes at most 3 posts.")
+  for _ in 0..2 {
+    expect tab.count(masts) == 3 and standing(tab) == "Storm 1 of 4, Spark, 5 posts left, Total 29"
+    expect tab.texts(css(".next button")) == ["Next storm"]
+    tab.reload()
+  }
+
+  next_storm(tab)
+  expect standing(tab) == "Storm 2 of 4, Squall, 5 posts left, Total 29"
+}
+
+test "the next storm starts clean at the same address, where a friend starts from the beginning" {
+  tab = open_tab("/?chase=1")
+  flash_short_line(tab, 1)
+  for key in ["left", "left", "left", "left", "left"] { tab.press_in(css("#sky"), key) }
+  tab.press("e")
+  next_storm(tab)
+  expect tab.is_focused(css("#sky")) and tab.attribute("Draw", "aria-pressed") == "true"
+  tab.press("enter")
+  expect tab.address() == "/?chase=1" and sketch(tab) == "" and tab.is_disabled("Undo")
+  expect tab.count(css(".bolt, .ring")) == 0 and tab.count(role(:button, "Next storm")) == 0
+  expect standing(tab) == "Storm 2 of 4, Squall, 6 posts left, Total 29"
+  expect standing(open_tab(tab.address())) == "Storm 1 of 4, Spark, 6 posts left, Total 0"
+}
+
+test "a valid chase outranks a storm in the address, and an invalid one is ignored" {
+  (address, named, is_chase) = each(
+    ("/?chase=9999&storm=spark-2", "/?chase=9999", true),
+    ("/?chase=0&storm=spark-2", "/?storm=spark-2", false),
+    // A test's first random storm is always number 2870.
+    ("/?chase=10000", "/?storm=spark-2870", false),
+    ("/?chase=x", "/?storm=spark-2870", false),
+  )
+  tab = open_tab(address)
+  expect tab.address() == named and tab.is_visible("Storm 1 of 4") == is_chase
+}
+
+test "a chase plays on when it can't be saved, and is all saved once there's room" {
+  tab = open_blank_tab()
+  is_full_at_first = each(true, false)
+  tab.set_storage_full(is_full_at_first)
+  tab.visit("/?chase=1")
+  tab.set_storage_full(true)
+  click_at(tab, 1, 4)
+  flash_short_line(tab, 1)
+  tab.hide()
+  tab.show()
+  expect standing(tab) == "Storm 1 of 4, Spark, 5 posts left, Total 29"
+
+  tab.set_storage_full(false)
+  next_storm(tab)
+  tab.reload()
+  expect standing(tab) == "Storm 2 of 4, Squall, 5 posts left, Total 29"
+}
