@@ -20,7 +20,7 @@ import ./round { Round }
 import ./sky { Sky }
 import ./speaker { Speaker, WebAudio }
 import ./storm { Storm }
-import ./storms { LevelPicker, StormButtons, WhatNext }
+import ./storms { ChaseButton, LevelPicker, StormButtons, WhatNext }
 import ./toolbar { Toolbar }
 import ./traces { TraceCard }
 
@@ -57,7 +57,7 @@ view Page() {
   >
     <header>
       <h1>"The Shape of " <em>"Thunder"</em></h1>
-      <LevelPicker/>
+      <div class="choices"><LevelPicker/><ChaseButton/></div>
       <StormButtons/>
       <button
         class="ghost icon"

@@ -57,7 +57,27 @@ test "on a small phone, the sky doesn't jump when the first post is placed" {
 }
 
 // These widths lie on both sides of each place where the layout changes.
-const widths = [320, 360, 375, 412, 568, 639, 640, 667, 740, 768, 799, 800, 844, 959, 960, 1280]
+const widths = [
+  320, 359, 360, 375, 412, 568, 639, 640, 667, 719, 720, 740, 768, 799, 800, 844, 959, 960, 1023,
+  1024, 1280,
+]
+
+test "at any width, Help shares the title's row, and Chase is beside the levels" {
+  set_time_limit(120s)
+  tab = if each(true, false) { open_phone(1280, 800) } else { open_tab("/") }
+  for width in widths {
+    tab.resize(width, 800)
+    expect share_a_row(tab, "How to play", css("h1"))
+    expect share_a_row(tab, css(".levels button:first-child"), "Supercell")
+    expect share_a_row(tab, "Chase", "Supercell")
+    expect not tab.overflows_horizontally(css("html, header .segmented, header button"))
+  }
+}
+
+fn share_a_row(tab: BrowserTab, one: Str, other: Str) -> Bool {
+  (a, b) = (tab.bounding_box(one), tab.bounding_box(other))
+  (a.y + a.height / 2.0).is_near(b.y + b.height / 2.0, 2.0)
+}
 
 // A finger on the sky draws, so there has to be somewhere else to scroll by.
 test "the whole sky fits in any window, with a finger's width to spare" {

@@ -154,6 +154,14 @@ test "New storm and a level's button deal the one storm that's neither seen nor 
   expect tab.address() == "/?storm=squall-4321"
 }
 
+test "Chase deals the one chase that has no storm seen or open" {
+  tab = open_tab("/?chase=7")
+  tab.visit("/?storm=supercell-8")
+  see_all(tab, :spark, [7, 8, 4321], is_heard: each(true, false))
+  tab.click("Chase")
+  expect tab.address() == "/?chase=4321"
+}
+
 test "an address with no storm opens one that hasn't been seen" {
   tab = open_blank_tab()
   see_all(tab, :spark, [9999])

@@ -96,11 +96,21 @@ fn random_storm(level: Level) -> Storm {
   choices[Random.below(choices.size)]
 }
 
+fn random_chase() -> Number {
+  choices = @saved.value.chases_to_deal(bests.seen_storms())
+  choices[Random.below(choices.size)]
+}
+
+pub type Deal = single(Level) | chase
+
 // Gives up the round or the chase that's being played, for a new one.
-pub fn start(level: Level) {
+pub fn start(deal: Deal) {
   (given_up, was_chase) = (@current.storm, @current_chase is not none)
   bests.refresh_seen()
-  take_up(:single(Round(random_storm(level))))
+  take_up(match deal {
+    :single(level) => :single(Round(random_storm(level)))
+    :chase => :chase(Chase(random_chase()))
+  })
   @saved.change(all => if was_chase {
     all.forget_chase(given_up.number)
   } else {

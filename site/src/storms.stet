@@ -1,26 +1,36 @@
-// Choosing a storm, and sharing one.
+// Choosing a storm or a chase, and sharing one.
 import icons { Icon }
 import widgets/dialog
 import widgets/toasts
 import ./bests
-import ./game
+import ./game { Deal }
 import ./pen
 import ./storm { Level }
 
-action start(level: Level) {
+live is_chasing = game.current_chase is not none
+live noun = if @is_chasing { "chase" } else { "storm" }
+
+// No level is the chosen one in a chase, so each of their buttons leaves it.
+live chosen_level = if @is_chasing { none } else { some(game.current.storm.level) }
+
+action start(deal: Deal) {
   skip if running
 
   if game.played.is_under_way() {
     is_sure = await dialog.confirm(
-      "Leave this storm?",
-      detail: "Your posts and your sketch will be lost.",
+      "Leave this {@noun}?",
+      detail: if @is_chasing {
+        "Your posts, your sketches and your total will be lost."
+      } else {
+        "Your posts and your sketch will be lost."
+      },
       accept: "Leave it",
       decline: "Keep playing",
     )
     if not is_sure { return }
   }
 
-  game.start(level)
+  game.start(deal)
   pen.choose(:pencil)
 }
 
@@ -28,9 +38,9 @@ action share() {
   skip if running
 
   if await Clipboard.write(Window.address()) {
-    toasts.show("Copied a link to this storm.", kind: :success)
+    toasts.show("Copied a link to this {@noun}.", kind: :success)
   } else {
-    toasts.show("Copy this page's address to share the storm.")
+    toasts.show("Copy this page's address to share the {@noun}.")
   }
 }
 
@@ -38,9 +48,9 @@ pub view LevelPicker() {
   <div class="segmented levels" role="group" aria-label="Level">
     for level in Level.all {
       <button
-        aria-pressed={level == game.current.storm.level}
+        aria-pressed={level == @chosen_level}
         data-tip="{level.stretch_count()} stretches, {level.posts} posts"
-        on.click={if level != game.current.storm.level { start(level) }}
+        on.click={if level != @chosen_level { start(:single(level)) }}
       >
         {level.title}
         if bests.at(level) is some(points) {
@@ -51,14 +61,22 @@ pub view LevelPicker() {
   </div>
 }
 
+pub view ChaseButton() {
+  <div class="segmented chase">
+    <button aria-pressed={@is_chasing} data-tip="Four storms on six posts" on.click={start(:chase)}>
+      "Chase"
+    </button>
+  </div>
+}
+
 pub view StormButtons() {
-  <button class="ghost" aria-label="New storm" on.click={start(game.current.storm.level)}>
+  <button class="ghost" aria-label="New storm" on.click={start(:single(game.current.storm.level))}>
     <Icon name={icons.cloud_lightning}/><span class="wide-only">"New storm"</span>
   </button>
   <button
     class="ghost icon"
-    aria-label="Copy a link to this storm"
-    data-tip="Copy a link to this storm"
+    aria-label="Copy a link to this {@noun}"
+    data-tip="Copy a link to this {@noun}"
     on.click={share()}
   >
     <Icon name={icons.link}/>
@@ -70,8 +88,10 @@ pub view WhatNext(points: Int) {
   live level = game.current.storm.level
   live harder = if points >= 85 { Level.all.get(Int(@level) + 1) } else { none }
 
-  <button class.primary={@harder is none} on.click={start(@level)}>"Another {@level.title}"</button>
+  <button class.primary={@harder is none} on.click={start(:single(@level))}>
+    "Another {@level.title}"
+  </button>
   if @harder is some(next) {
-    <button class="primary" on.click={start(next)}>"Try a {next.title}"</button>
+    <button class="primary" on.click={start(:single(next))}>"Try a {next.title}"</button>
   }
 }

@@ -2,7 +2,8 @@ import test_tabs { css, open_tab }
 import ./figure { Figure }
 import ./frame
 import ./player {
-  click_at, drag_line, draw_first_spark, draw_second_spark, place_three_posts, sketch,
+  click_at, drag_line, draw_first_spark, draw_second_spark, flash_short_line, next_storm,
+  place_three_posts, sketch, standing,
 }
 import ./storm { Storm }
 
@@ -103,4 +104,72 @@ test "a double click on See the flash doesn't go on to the button that takes its
   tab.point_at("See the flash", 40.0, 28.0)
   tab.double_click("See the flash")
   expect tab.address() == "/?storm=spark-1" and tab.texts(css(".points strong")) == ["100"]
+}
+
+const chase_button = css(".chase button")
+const fresh_chase = "Storm 1 of 4, Spark, 6 posts left, Total 0"
+
+test "leaving a chase between storms asks first, and then it starts afresh" {
+  tab = open_tab("/?chase=1")
+  click_at(tab, 1, 4)
+  flash_short_line(tab, 1)
+  next_storm(tab)
+  tab.click("New storm")
+  expect tab.is_visible("Leave this chase?")
+  tab.click("Keep playing")
+  expect standing(tab) == "Storm 2 of 4, Squall, 5 posts left, Total 29"
+
+  tab.click("Squall")
+  tab.click("Leave it")
+  expect tab.address().starts_with("/?storm=squall-") and standing(tab) == ""
+  tab.visit("/?chase=1")
+  expect standing(tab) == fresh_chase
+}
+
+test "each way out of a chase asks from its first post or line, and also just after a flash" {
+  set_time_limit(120s)
+  tab = open_tab("/?chase=1")
+  match each(1..=3) {
+    1 => click_at(tab, 1, 4)
+    2 => drag_line(tab, 5, 5, 6, 3)
+    else => flash_short_line(tab, 1)
+  }
+
+  for button in ["New storm", css(".levels button:first-child"), "Supercell", chase_button] {
+    tab.press_in(button, "enter")
+    tab.press_in("Keep playing", "enter")
+    expect tab.address() == "/?chase=1"
+  }
+}
+
+test "an untouched chase is left without a question" {
+  (button, dealt) =
+    each(("New storm", "/?storm=spark-"), ("Spark", "/?storm=spark-"), ("Chase", "/?chase="))
+  tab = open_tab("/?chase=2870")
+  expect tab.texts(css("header [aria-pressed=true]")) == ["Chase"]
+  tab.click(button)
+  expect tab.address().starts_with(dealt) and not tab.address().ends_with("2870")
+}
+
+test "Chase asks before giving up a single round, and its link is to the chase" {
+  tab = open_tab("/?storm=spark-1")
+  click_at(tab, 1, 4)
+  tab.click("Chase")
+  expect tab.is_visible("Leave this storm?")
+  tab.click("Leave it")
+  expect standing(tab) == fresh_chase
+  tab.click("Copy a link to this chase")
+  expect tab.address().starts_with("/?chase=") and (tab.copied() else "").ends_with(tab.address())
+  tab.visit("/?storm=spark-1")
+  expect tab.count(css("#posts .mast")) == 0
+}
+
+test "giving up a chase leaves the single round of its storm alone, and the other way around" {
+  (kept, given_up) = each(("/?storm=spark-1", "/?chase=1"), ("/?chase=1", "/?storm=spark-1"))
+  tab = open_tab(kept)
+  click_at(tab, 1, 4)
+  tab.visit(given_up)
+  tab.click("New storm")
+  tab.visit(kept)
+  expect tab.count(css("#posts .mast")) == 1
 }

@@ -7,3 +7,8 @@
   .toolbar { column-gap: 0 }
   .segmented span { position: absolute; clip-path: inset(50%) }
 }
+
+/* On the smallest they don't, and the flash gets a whole row. */
+@media (width < 360px) {
+  .flash { flex: 1 }
+}
