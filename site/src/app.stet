@@ -5,6 +5,7 @@ import widgets/shortcuts
 import widgets/toasts { ToastList }
 import widgets/tooltips { Tooltips }
 import ./bests
+import ./chase { Chase }
 import ./chase_bar { ChaseBar, NextStorm }
 import ./coach { Coach }
 import ./commands
@@ -21,6 +22,7 @@ import ./sky { Sky }
 import ./speaker { Speaker, WebAudio }
 import ./storm { Storm }
 import ./storms { ChaseButton, LevelPicker, StormButtons, WhatNext }
+import ./summary { Summary }
 import ./toolbar { Toolbar }
 import ./traces { TraceCard }
 
@@ -35,10 +37,16 @@ claim never uses Progress.resume except [game.opening_play, game.catch_up]
 // Only a flash uses up a storm, and only a flash can set a best score.
 claim never uses bests.note_flash except [game.flash]
 claim never uses bests.record except [game.flash]
+claim never uses bests.record_chase except [game.flash]
 
 // A score is offered as a best only when its storm has just flashed for the first time.
 claim before bests.record(level, _) {
   any bests.note_flash(flashed) returned true { level == flashed.level }
+}
+
+// A chase is offered as the best only if it counts, and with the tally that it came to.
+claim before bests.record_chase(offered) {
+  any Chase.tally returned counted { counted == offered }
 }
 
 // A round or a chase that's under way is given up only if the player has agreed to that.
@@ -86,6 +94,7 @@ view Page() {
         }
       </div>
       <div class="panel">
+        if game.current_chase is some(chase) and chase.is_finished() { <Summary chase={chase}/> }
         <MirrorNote/>
         if game.current.posts.is_empty() { <Lessons/> }
         for i, post in game.current.posts key (game.current.storm, post.place) {

@@ -1,7 +1,8 @@
-// The best score at each level, and the storms whose bolts have been seen. Both are kept in the
-// browser.
+// The best score at each level, the best chase, and the storms whose bolts have been seen. They're
+// all kept in the browser.
 import json { Json }
 import storage
+import ./chase { Tally }
 import ./score { Percent }
 import ./storm { Level, Storm }
 
@@ -10,6 +11,9 @@ Best is Json
 
 live saved = storage.slot("bests", List<Best>())
 live seen = storage.slot("seen", Set<Storm>())
+live saved_chase = storage.slot<Tally?>("best_chase", none)
+
+pub live best_chase = @saved_chase.value
 
 pub fn at(level: Level) -> Percent? {
   @saved.value.first_where(best => best.level == level)?.points
@@ -39,4 +43,13 @@ pub fn record(level: Level, points: Percent) {
     all.retain(best => best.level != level)
     all.push(Best { level, points })
   })
+}
+
+pub fn record_chase(tally: Tally) { @saved_chase.change(best => keep_better(edit best, tally)) }
+
+fn keep_better(edit best: Tally?, tally: Tally) {
+  claim best == if old best is some(earlier) and not tally.beats(earlier) { earlier } else { tally }
+
+  if best is some(earlier) and not tally.beats(earlier) { return }
+  best = tally
 }

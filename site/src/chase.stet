@@ -133,6 +133,8 @@ pub fn Chase.go_on(edit self) {
 
 // What a finished chase came to.
 pub data Tally { total: Int, posts: Int }
+  where 0 <= total <= storm_count * 100 and 0 <= posts <= post_count
+
 pub Tally is Json
 
 pub fn Tally.beats(self, other: Tally) -> Bool {

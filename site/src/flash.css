@@ -41,6 +41,7 @@ h2 { margin: 0 0 4px; font: 400 1.45rem / 1.2 var(--font-heading) }
 .on-target { color: var(--ink) }
 .seen { margin-top: 4px; color: #fff }
 .next { display: grid; gap: 8px }
+.next:empty { display: none }
 
 @media (width < 640px) {
   .next { flex: 1 1 100%; grid-auto-flow: column }

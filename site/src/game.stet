@@ -190,5 +190,6 @@ pub fn flash() {
   is_first = bests.note_flash(flashed)
   @played.flash(was_seen_before: not is_first)
   if is_first and @current.score() is some(score) { bests.record(flashed.level, score.points()) }
+  if @current_chase is some(chase) and chase.tally() is some(tally) { bests.record_chase(tally) }
   if not @current.posts.is_empty() { play_strike(0) }
 }

@@ -46,8 +46,10 @@ test "the page opens even if what was saved is damaged" {
   tab.store(:session, "rounds", `{"all": [{"storm": 7}]}`)
   tab.store(:local, "bests", `[{"level": "spark", "points": 900}]`)
   tab.store(:local, "seen", `[{"level": "spark", "number": 0}]`)
+  tab.store(:local, "best_chase", `{"total": 900, "posts": 4}`)
   tab.visit("/?storm=spark-1")
   expect tab.texts(css(".levels button")) == ["Spark", "Squall", "Tempest", "Supercell"]
+  expect tab.texts(css(".chase button")) == ["Chase"]
   expect tab.is_visible("4 stretches and 1 fork, from top to ground")
 }
 

@@ -72,3 +72,10 @@ pub fn flash_short_line(tab: BrowserTab, stage: Int) {
 
 // It's pressed by keyboard, since a click so soon after See the flash is taken for a double click.
 pub fn next_storm(tab: BrowserTab) { tab.press_in("Next storm", "enter") }
+
+// Plays one storm of chase 1 with one post and its short line, and goes on to any next one.
+pub fn play_stage(tab: BrowserTab, stage: Int) {
+  click_at(tab, 1, 4)
+  flash_short_line(tab, stage)
+  if stage < 4 { next_storm(tab) }
+}

@@ -65,6 +65,12 @@ pub view ChaseButton() {
   <div class="segmented chase">
     <button aria-pressed={@is_chasing} data-tip="Four storms on six posts" on.click={start(:chase)}>
       "Chase"
+      if bests.best_chase is some(best) {
+        " "
+        <small>
+          <span class="sr-only">"best "</span>"{best.total}, {best.posts.with_noun("post", "posts")}"
+        </small>
+      }
     </button>
   </div>
 }
@@ -94,4 +100,8 @@ pub view WhatNext(points: Int) {
   if @harder is some(next) {
     <button class="primary" on.click={start(:single(next))}>"Try a {next.title}"</button>
   }
+}
+
+pub view AnotherChase() {
+  <button class="primary" on.click={start(:chase)}>"Another chase"</button>
 }
