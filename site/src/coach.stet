@@ -3,6 +3,7 @@ import ./game
 
 table Step   | title: Str                                       | advice: Str {
   first_post | "Lightning has struck, somewhere in this cloud." | "Nobody saw the bolt, but you can redraw it from its thunder. Place a listening post beside or above the cloud."
+  chase_post | "Lightning has struck, somewhere in this cloud." | "Six posts have to last for four storms, and each one is spent for good. Place one beside or above the cloud."
   more_posts | "Hear the same strike from another side."        | "A post can't be moved, so place the next one well away from the others. Then their arcs will cross sharply."
   last_post  | "Hear the same strike from another side."        | "A post can't be moved, so place the last one well away from the others. Don't line the posts up through the cloud."
   arcs       | "Select the claps."                              | "Each dot over a trace is a clap, and draws an arc at its distance. Every kink, fork and tip is on an arc from every post."
@@ -13,7 +14,13 @@ table Step   | title: Str                                       | advice: Str {
   flashed    | "There it is."                                   | "Play the strike at any post, and watch each part of the bolt light up as it's heard."
 }
 
+// A chase can't wait for all of a level's posts, so this follows the advice while one is allowed.
+const offer = "Or spend another post. Don't line the posts up through the cloud."
+
+fn Step.takes_offer(self) -> Bool { self is :arcs | :sketch | :compare }
+
 live step = next_step()
+live is_chasing = game.current.is_in_chase()
 
 fn next_step() -> Step {
   posts = game.current.posts
@@ -21,9 +28,15 @@ fn next_step() -> Step {
     return if posts.is_empty() { :unheard } else { :flashed }
   }
 
-  if posts.is_empty() { return :first_post }
-  if game.current.posts_left() > 1 { return :more_posts }
-  if game.current.posts_left() == 1 { return :last_post }
+  if posts.is_empty() {
+    return if @is_chasing { :chase_post } else { :first_post }
+  }
+
+  if not @is_chasing {
+    if game.current.posts_left() > 1 { return :more_posts }
+    if game.current.posts_left() == 1 { return :last_post }
+  }
+
   if game.own_traces == posts.map(post => post.trace) { return :matched }
   if not game.current.sketch.is_empty() { return :compare }
   if game.current.crossings().any(crossing => crossing.glows) { :sketch } else { :arcs }
@@ -34,8 +47,16 @@ fn next_step() -> Step {
 pub view Coach() {
   <div class="coach">
     for other in Step.all {
-      <p class="room"><strong>{other.title}</strong> " " {other.advice}</p>
+      <p class="room"><Advice step={other} can_offer={@is_chasing}/></p>
     }
-    <p role="status"><strong>{@step.title}</strong> " " {@step.advice}</p>
+    <p role="status">
+      <Advice step={@step} can_offer={@is_chasing and game.current.posts_left() > 0}/>
+    </p>
   </div>
+}
+
+view Advice(step: Step, can_offer: Bool) {
+  <strong>{step.title}</strong>
+  " {step.advice}"
+  if can_offer and step.takes_offer() { " {offer}" }
 }

@@ -48,6 +48,13 @@ view Instructions() {
     <li><b>"Listen to your thunder,"</b> " and compare its trace with the strike's."</li>
     <li><b>"See the flash."</b> " The closer your sketch is to the bolt, the more it scores."</li>
   </ol>
+  <p>
+    <b>"A chase"</b>
+    " is four storms, one of each level, on only six posts. A post that's placed before the flash "
+    "is spent for good, and one is held back for each storm still to come. Points glow from the "
+    "first post on, so many are false, and the rumbles tell which are joined. The best chase has "
+    "the highest total, and then the fewest posts. It counts only if you'd seen none of its bolts."
+  </p>
   <p>"In the sky, the arrow keys move the cursor, and Enter clicks."</p>
   <shortcuts.Sheet commands={commands.keyed}/>
 }
