@@ -9,12 +9,13 @@ h1 em { color: var(--ink) }
 /* The sky is as large as the window's height allows, and the traces get the rest of the width. */
 main {
   display: grid;
-  grid-template-columns: clamp(420px, (100dvh - 176px) * 4 / 3, 60%) minmax(0, 1fr);
+  grid-template-columns: clamp(420px, (100dvh - 176px - var(--chase-room, 0px)) * 4 / 3, 60%) minmax(0, 1fr);
   align-items: start;
   gap: 10px 16px;
 }
 
-/* A chase's bar shares the coach's row, over the traces. */
+/* A chase's bar shares the coach's row, over the traces, and that costs the coach another line. */
+main.chasing { --chase-room: 22px }
 main.chasing > :global(.coach) { grid-column: 1 }
 
 .board, .panel { display: grid; grid-template-columns: minmax(0, 1fr); gap: 10px }

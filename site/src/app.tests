@@ -1,5 +1,7 @@
 import test_tabs { BrowserTab, css, open_tab }
-import ./player { click_at, drag_line, draw_first_spark, open_phone, place_three_posts }
+import ./player {
+  click_at, drag_line, draw_first_spark, next_storm, open_phone, place_three_posts, play_stage,
+}
 
 with test_tabs
 
@@ -135,6 +137,32 @@ test "at any width, the warning of a mirror line neither moves the sky nor widen
   expect tab.is_visible(css(".mirror-note")) and gaps_above_sky(tab) == at_first
 }
 
+test "at any width, nothing in a chase moves the sky or widens the page" {
+  set_time_limit(180s)
+  tab = open_phone(1280, 800)
+  tab.visit("/?chase=1")
+  at_first = gaps_above_sky(tab)
+  click_at(tab, 1, 4)
+  expect gaps_above_sky(tab) == at_first
+  draw_first_spark(tab)
+  tab.click("See the flash")
+  expect gaps_above_sky(tab) == at_first
+  next_storm(tab)
+  for stage in 2..=4 { play_stage(tab, stage) }
+  expect tab.texts(css(".chase small")) == ["best 141, 4 posts"] and gaps_above_sky(tab) == at_first
+  for width in widths {
+    tab.resize(width, 800)
+    expect not tab.overflows_horizontally(css(".chase button, .chase-bar p, .chase-summary li"))
+  }
+}
+
+test "a chase's three cards fit a laptop's window" {
+  tab = open_tab("/?chase=1")
+  place_three_posts(tab)
+  last = tab.bounding_box(css(".trace-card.post-2"))
+  expect last.y + last.height - tab.bounding_box(css(".page")).y <= 800.0
+}
+
 test "in a narrow window, the sky never covers the button that has the focus" {
   set_time_limit(120s)
   tab = open_tab("/?storm=spark-1")
@@ -157,4 +185,12 @@ test "nothing that a restless player does breaks the page" {
   place_three_posts(tab)
   drag_line(tab, 11, 11, 8, 8)
   tab.run_random_steps(60)
+}
+
+test "nor does anything that one does in a chase" {
+  set_time_limit(120s)
+  tab = open_tab("/?chase=1")
+  for stage in 1..=each(1, 4) { play_stage(tab, stage) }
+  click_at(tab, 19, 2)
+  tab.run_random_steps(40)
 }

@@ -44,5 +44,6 @@ h2 { margin: 0 0 4px; font: 400 1.45rem / 1.2 var(--font-heading) }
 .next:empty { display: none }
 
 @media (width < 640px) {
+  .detail { flex-basis: 150px }
   .next { flex: 1 1 100%; grid-auto-flow: column }
 }

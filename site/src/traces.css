@@ -95,11 +95,17 @@ path { stroke-linejoin: round; vector-effect: non-scaling-stroke }
 
 /* Beside the sky, three cards and their steppers share the window's height. */
 @media (width >= 800px) and (orientation: landscape) {
-  .chart svg { height: clamp(84px, (100dvh - 488px) / 3, 180px) }
+  .chart svg { height: clamp(84px, (100dvh - 488px - var(--chase-room, 0px)) / 3, 180px) }
 }
 
 @media (width < 960px) {
   .trace-card { padding-inline: 10px }
   header { gap: 4px }
   header :global(button) { gap: 4px; padding-inline: 6px }
+}
+
+/* The three buttons would split over two rows here, so they take the second together. */
+@media (width < 360px) {
+  .summary { display: flex; flex-basis: calc(100% - 32px); gap: 8px }
+  header :global(button) { flex: 1 }
 }
