@@ -1,7 +1,9 @@
 // Steps for chromium.py. A browser keeps a page alive for Back, which a page test's tab never does.
-// So a page can wake after a later one in the same tab has played on in its round.
+// So a page can wake after a later one in the same tab has played on in its round or chase.
 
 const posts = () => document.querySelectorAll("#posts .mast").length;
+const postsLeft = () => parseInt(document.querySelector(".chase-bar p + p").textContent);
+const button = name => [...document.querySelectorAll("button")].find(it => it.textContent === name);
 const press = key => document.querySelector("#sky").dispatchEvent(new KeyboardEvent("keydown", { key, bubbles: true }));
 const report = verdict => fetch("/verdict", { method: "POST", body: verdict });
 
@@ -36,6 +38,33 @@ const steps = [
   async wasKeptAlive => {
     if (!wasKeptAlive) throw new Error("expected that Chromium keeps the first page alive");
     await until(() => posts() === 2, "the first page takes up the later one's post");
+    location.assign("/?chase=1");
+  },
+  async () => {
+    await placePost(4);
+    location.assign("/?storm=squall-2");
+  },
+  async () => location.assign("/?chase=1"),
+  async () => {
+    await until(() => postsLeft() === 5, "the chase's link finds its spent post");
+    await placePost(5);
+    history.go(-2);
+  },
+  async wasKeptAlive => {
+    if (!wasKeptAlive) throw new Error("expected that Chromium keeps the chase's first page alive");
+    await until(() => postsLeft() === 4, "Back returns no post that a later page has spent");
+    history.go(2);
+  },
+  async () => {
+    button("New storm").click();
+    await until(() => button("Leave it"), "leaving the chase asks first");
+    button("Leave it").click();
+    await until(() => location.search.startsWith("?storm="), "the chase is given up");
+    history.go(-2);
+  },
+  async wasKeptAlive => {
+    if (!wasKeptAlive) throw new Error("expected that Chromium still keeps that page alive");
+    await until(() => posts() === 0 && postsLeft() === 6, "a chase that's been given up starts afresh");
     await report("passed");
   },
 ];

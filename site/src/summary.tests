@@ -110,3 +110,32 @@ test "a better chase from another tab stays the best, even if this tab didn't he
   play_stage(tab, 4)
   expect best_chase(tab) == "best 71, 6 posts"
 }
+
+// Goes forward from wherever the focus is to a button, and presses it.
+fn tab_to(tab: BrowserTab, button: Str) {
+  for _ in 0..8 {
+    if not tab.is_focused(button) { tab.press("tab") }
+  }
+
+  expect tab.is_focused(button)
+  tab.press("enter")
+}
+
+test "a whole chase can be played by keyboard, even on no posts until the last storm" {
+  set_time_limit(120s)
+  tab = open_tab("/?chase=1")
+  tab.focus(css("#sky"))
+  for stage in 1..=4 {
+    // The first arrow puts the cursor at (1, 4), and the cloud is two steps to the right.
+    tab.press("up")
+    if stage == 4 { tab.press("enter") }
+    for key in ["right", "right", "enter", "up", "enter"] { tab.press(key) }
+    tab_to(tab, "See the flash")
+    if stage < 4 { tab_to(tab, "Next storm") }
+  }
+
+  expect tab.texts(css(".chase-summary .posts")) == ["0 posts", "0 posts", "0 posts", "1 post"]
+  expect tab.is_visible("1 post spent") and best_chase(tab).ends_with(", 1 post")
+  tab_to(tab, "Another chase")
+  expect standing(tab) == "Storm 1 of 4, Spark, 6 posts left, Total 0"
+}
