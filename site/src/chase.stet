@@ -2,6 +2,7 @@
 import json { Json }
 import ./move { Move }
 import ./round { Round }
+import ./score { Percent }
 import ./storm { Level, Number, Storm }
 
 pub const post_count = 6
@@ -11,11 +12,12 @@ pub type Chase {
   pub readonly round: Round,
   // Each storm's round as it stood at its flash, so without the free posts that came after.
   pub readonly flashed: List<Round>,
-  // Scoring is slow, so this isn't worked out again at every move.
-  pub readonly total: Int,
+  // Scoring is slow, so these aren't worked out again at every move.
+  pub readonly scores: List<Percent>,
 }
   claim fit_together(@flashed, @round)
-  claim @total == @flashed.sum(points)
+  claim @scores.size == @flashed.size
+  claim every i, done in @flashed { done.score()?.points() == @scores[i] }
   // No more than six posts are spent, and there's always one for each storm still to come.
   claim 0 <= @posts_spent() and @posts_spent() + @storms_to_come() <= 6
   // A post that's spent never comes back, and a storm's result never changes.
@@ -38,28 +40,36 @@ fn fit_together(flashed: [Round], round: Round) -> Bool {
     }
 }
 
-fn posts_of(rounds: [Round]) -> Int { rounds.sum(round => round.posts.size) }
+fn posts_of(rounds: [Round]) -> Int {
+  require rounds.size <= storm_count
+  claim never panics
+  claim result == rounds.sum(round => round.posts.size)
+
+  rounds.sum(round => round.posts.size)
+}
 
 // The next storm may have all the posts that are left, less one for each storm after it.
 fn allowance_after(flashed: [Round]) -> Size? {
   Size.of(post_count - posts_of(flashed) - (storm_count - flashed.size - 1))
 }
 
-fn points(round: Round) -> Int { round.score()?.points() else 0 }
+fn points(round: Round) -> Percent {
+  round.score()?.points() else panic("only a flash has a score")
+}
 
 pub fn Chase.new(number: Number) -> Chase {
   claim result.round.storm == Storm { level: :spark, number } and not result.round.has_flashed
-  claim result.posts_left() == 6 and result.total == 0 and result.round.sketch.is_empty()
+  claim result.posts_left() == 6 and result.total() == 0 and result.round.sketch.is_empty()
 
   first = Round(Storm { level: :spark, number }, allowance: allowance_after([]))
-  Chase { round: first, flashed: [], total: 0 }
+  Chase { round: first, flashed: [], scores: [] }
 }
 
 // Returns none unless a chase could have these rounds.
 pub fn Chase.of(take flashed: List<Round>, take round: Round) -> Chase? {
   if not fit_together(flashed, round) { return none }
-  total = flashed.sum(points)
-  Chase { round, flashed, total }
+  scores = flashed.map(points)
+  Chase { round, flashed, scores }
 }
 
 pub fn Chase.number(self) -> Number { @round.storm.number }
@@ -74,6 +84,12 @@ pub fn Chase.posts_spent(self) -> Int {
 }
 
 pub fn Chase.posts_left(self) -> Int { post_count - @posts_spent() }
+
+pub fn Chase.total(self) -> Int {
+  claim result == @scores.sum() and 0 <= result <= 400
+
+  @scores.sum()
+}
 
 pub fn Chase.is_finished(self) -> Bool { @flashed.size == storm_count }
 
@@ -113,7 +129,7 @@ pub fn Chase.flash(edit self, was_seen_before: Bool) {
 
   @round.flash(was_seen_before)
   @flashed.push(@round)
-  @total += points(@round)
+  @scores.push(points(@round))
 }
 
 // Does nothing before this storm's flash, or after the last one's.
@@ -148,8 +164,10 @@ pub fn Chase.tally(self) -> Tally? {
   claim (result is not none)
     == (@flashed.size == 4
       and every done in @flashed { done.has_flashed and not done.was_seen_before })
-  claim if result is some(tally) { tally.total == @total and tally.posts == @posts_spent() }
+  claim if result is some(tally) {
+    tally.total == @scores.sum() and tally.posts == @posts_spent()
+  }
 
   if not @is_finished() or @flashed.any(done => done.was_seen_before) { return none }
-  Tally { total: @total, posts: @posts_spent() }
+  Tally { total: @total(), posts: @posts_spent() }
 }

@@ -38,7 +38,7 @@ test "the total adds up each flash, and the chase counts only after four first f
     chase.make(:set_sketch(Sketch(Figure.of([lines[i]]))))
     expect chase.tally() is none and chase.is_under_way()
     chase.flash(was_seen_before: chase.stage() == seen_stage)
-    expect chase.total == total
+    expect chase.total() == total
   }
 
   expect try_posts(edit chase, 3) == 1 and not chase.is_under_way()

@@ -19,7 +19,12 @@ pub view ChaseBar(chase: Chase) {
         }
       </span>
     </p>
-    <p><strong class="total">"Total {chase.total}"</strong> " " <span>if chase.is_finished() { "in all" } else { "so far" }</span></p>
+    <p>
+      <strong class="total">"Total {chase.total()}"</strong> " "
+      <span>
+        if chase.is_finished() { "in all" } else { "so far" }
+      </span>
+    </p>
   </section>
 }
 

@@ -111,6 +111,7 @@ pub fn start(deal: Deal) {
     :single(level) => :single(Round(random_storm(level)))
     :chase => :chase(Chase(random_chase()))
   })
+
   @saved.change(all => if was_chase {
     all.forget_chase(given_up.number)
   } else {

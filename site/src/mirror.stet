@@ -9,8 +9,8 @@ spec fn is_mirror_of(line: Stretch, places: [Point]) -> Bool {
     and (any point: Point { point.is_in_cloud() and line.side_of(point) < 0 })
 }
 
-// The mirror line of posts at these places, in a round where it takes `wanted` posts. It runs on past
-// both ends of the result.
+// The mirror line of posts at these places, in a round where it takes `wanted` posts. It runs on
+// past both ends of the result.
 pub fn line_of(places: [Point], wanted: Int) -> Stretch? {
   claim if result is some(found) { places.size == wanted and is_mirror_of(found, places) }
   claim if places.size == wanted >= 2 and stretch.between(places[0], places[1]) is some(joining) {

@@ -13,6 +13,9 @@ pub fn Play.round(self) -> Round {
 }
 
 pub fn Play.is_under_way(self) -> Bool {
+  claim if self is :single(round) { result == round.is_under_way() }
+  claim if self is :chase(chase) { result == chase.is_under_way() }
+
   match self {
     :single(round) => round.is_under_way()
     :chase(chase) => chase.is_under_way()

@@ -99,6 +99,21 @@ pub fn Rounds.storms_to_deal(self, level: Level, seen: Set<Storm>) -> List<Storm
   if unseen.is_empty() { fresh } else { unseen }
 }
 
+fn Rounds.fresh_chases(self) -> List<Number> {
+  claim every number: Number { result.has(number) == (@chase_at(number) is none) }
+
+  var fresh = List<Number>()
+  for number in 1..=last_number {
+    invariant every done: Number {
+      fresh.has(done) == (done < number and @chase_at(done) is none)
+    }
+
+    if @chase_at(number) is none { fresh.push(number) }
+  }
+
+  fresh
+}
+
 // The chases that a new one may be drawn from: those with no storm that's seen or open, or once
 // there are none of those, all that aren't open themselves.
 pub fn Rounds.chases_to_deal(self, seen: Set<Storm>) -> List<Number> {
@@ -108,8 +123,7 @@ pub fn Rounds.chases_to_deal(self, seen: Set<Storm>) -> List<Number> {
       == (@chase_at(number) is none and (not has_unspoiled or @is_unspoiled(number, seen)))
   }
 
-  fresh =
-    List.filled_by(last_number, i => Number(i + 1)).filter(number => @chase_at(number) is none)
+  fresh = @fresh_chases()
   unspoiled = fresh.filter(number => @is_unspoiled(number, seen))
   if unspoiled.is_empty() { fresh } else { unspoiled }
 }

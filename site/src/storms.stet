@@ -68,7 +68,8 @@ pub view ChaseButton() {
       if bests.best_chase is some(best) {
         " "
         <small>
-          <span class="sr-only">"best "</span>"{best.total}, {best.posts.with_noun("post", "posts")}"
+          <span class="sr-only">"best "</span>
+          "{best.total}, {best.posts.with_noun("post", "posts")}"
         </small>
       }
     </button>

@@ -9,11 +9,11 @@ pub view Summary(chase: Chase) {
   <section class="chase-summary" aria-label="Your chase">
     <h2>"The chase is over."</h2>
     <ol>
-      for done in chase.flashed key done.storm { <Outcome done={done}/> }
+      for i, done in chase.flashed key i { <Outcome done={done} points={chase.scores[i]}/> }
     </ol>
     <footer>
       <div>
-        <p class="total"><strong>"{chase.total}"</strong> " out of {storm_count * 100}"</p>
+        <p class="total"><strong>"{chase.total()}"</strong> " out of {storm_count * 100}"</p>
         <p class="spent">"{chase.posts_spent().with_noun("post", "posts")} spent"</p>
       </div>
       <AnotherChase/>
@@ -32,7 +32,7 @@ const top = frame.y(grid.cloud_top + 1)
 const width = frame.x(grid.cloud_right + 1) - left
 const height = frame.y(-1) - top
 
-view Outcome(done: Round) {
+view Outcome(done: Round, points: Int) {
   <li>
     <svg
       viewBox="{left} {top} {width} {height}"
@@ -44,9 +44,7 @@ view Outcome(done: Round) {
       if done.revealed_bolt() is some(bolt) { <path class="struck" d={frame.path(bolt.links)}/> }
     </svg>
     <h3>{done.storm.level.title}</h3>
-    if done.score() is some(score) {
-      <p class="score"><span class="sr-only">"scored "</span>"{score.points()}"</p>
-    }
+    <p class="score"><span class="sr-only">"scored "</span>"{points}"</p>
     <p class="posts">{done.posts.size.with_noun("post", "posts")}</p>
   </li>
 }
