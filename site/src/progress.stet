@@ -104,6 +104,7 @@ pub proof fn no_chase_is_lost(played: Chase) {
     if saved.resume() returns resumed { resumed == played }
   }
 
+  // Each of its rounds comes back, and those still fit together.
   nothing_is_lost(played.round)
   prove every done in played.flashed { Progress.of(done).resume() == done } by {
     nothing_is_lost(done)

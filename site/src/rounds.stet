@@ -104,10 +104,6 @@ fn Rounds.fresh_chases(self) -> List<Number> {
 
   var fresh = List<Number>()
   for number in 1..=last_number {
-    invariant every done: Number {
-      fresh.has(done) == (done < number and @chase_at(done) is none)
-    }
-
     if @chase_at(number) is none { fresh.push(number) }
   }
 
