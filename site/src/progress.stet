@@ -1,5 +1,6 @@
 // What's saved of a round. It has only the player's moves, and the round is rebuilt by making them
-// again, so nothing that's been saved can break a round's rules. A chase is saved as its rounds.
+// again, so nothing that's been saved can break a round's rules. A chase is saved as its rounds,
+// and is resumed only if they and their allowances fit together.
 import json { Json }
 import ./chase { Chase }
 import ./figure { Figure }
