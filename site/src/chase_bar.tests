@@ -1,5 +1,7 @@
 import test_tabs { BrowserTab, css, open_blank_tab, open_tab, role }
-import ./player { click_at, drag_line, flash_short_line, next_storm, point_to, sketch, standing }
+import ./player {
+  click_at, drag_line, flash_short_line, next_storm, play_stage, point_to, sketch, standing,
+}
 
 with test_tabs
 
@@ -60,6 +62,17 @@ test "two posts make a mirror line in a chase, and a post that's held back is re
   click_at(tab, 19, 2)
   expect tab.count(masts) == 1 and tab.is_visible(held_back)
   expect standing(tab) == "Storm 2 of 4, Squall, 2 posts left, Total 29"
+}
+
+test "the last storm says when the chase's posts have run out" {
+  set_time_limit(120s)
+  tab = open_tab("/?chase=1")
+  for row in [0, 2] { click_at(tab, 19, row) }
+  for stage in 1..=3 { play_stage(tab, stage) }
+  click_at(tab, 1, 4)
+  click_at(tab, 19, 2)
+  expect tab.count(masts) == 1 and tab.is_visible("The chase has no posts left.")
+  expect standing(tab) == "Storm 4 of 4, Supercell, 0 posts left, Total 55"
 }
 
 test "posts after a flash are free, up to the level's number" {
