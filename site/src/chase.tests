@@ -52,13 +52,13 @@ test "a higher total wins, and of equal totals, fewer posts" {
   expect not Tally { total: 300, posts: 6 }.beats(best)
 }
 
-type Step = post | flash | go_on
+type Step = post | take_back | flash | go_on
 
 test "a chase's posts agree with a plain count" {
   var rng = random.new(each(1..=40))
   var chase = Chase(7), stage = 1, left = 6, placed = 0, has_flashed = false
-  for _ in 0..30 {
-    match [Step.post, :post, :flash, :go_on][rng.below(4)] {
+  for _ in 0..40 {
+    match [Step.post, :post, :take_back, :flash, :go_on][rng.below(5)] {
       :post => {
         has_room = placed < (if stage == 4 { 2 } else { 3 })
         is_accepted = has_room and (has_flashed or left - 1 >= 4 - stage)
@@ -66,6 +66,8 @@ test "a chase's posts agree with a plain count" {
         if is_accepted { placed += 1 }
         if is_accepted and not has_flashed { left -= 1 }
       }
+      // A post is spent for good, so this changes no count.
+      :take_back => chase.make(:take_back)
       :flash => if not has_flashed {
         chase.flash(was_seen_before: false)
         has_flashed = true

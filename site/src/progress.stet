@@ -17,6 +17,7 @@ pub data Progress {
   has_flashed: Bool,
   was_seen_before: Bool = false,
   allowance: Size? = none,
+  has_taken_back: Bool = false,
 }
 
 pub Progress is Json
@@ -32,6 +33,7 @@ pub fn Progress.of(played: Round) -> Progress {
     has_flashed: played.has_flashed,
     was_seen_before: played.was_seen_before,
     allowance: played.allowance,
+    has_taken_back: played.has_taken_back,
   }
 }
 
@@ -54,12 +56,12 @@ spec fn are_restored(posts: [Post], saved: [PlacedPost]) -> Bool {
 
 pub fn Progress.resume(self) -> Round {
   claim result.storm == @storm and result.has_flashed == @has_flashed
-  claim result.allowance == @allowance
+  claim result.allowance == @allowance and result.has_taken_back == @has_taken_back
   claim result.was_seen_before == (@has_flashed and @was_seen_before)
   claim result.sketch.is_drawn_by(@lines.filter(line => line.is_in_cloud()))
   claim if @has_legal_posts() { are_restored(result.posts, @posts) }
 
-  var resumed = Round(@storm, allowance: @allowance)
+  var resumed = Round(@storm, allowance: @allowance, has_taken_back: @has_taken_back)
   resumed.set_sketch(Figure.of(@lines.filter(line => line.is_in_cloud())))
 
   // The posts come after the flash, since some may be free ones that are over a chase's allowance.

@@ -25,6 +25,14 @@ test "a round with arcs and a sketch is the same after it's been saved as text" 
   expect json.decode<Progress>(json.encode(Progress.of(played))).resume() == played
 }
 
+test "a take-back that's been used is still used after it's been saved as text" {
+  var played = Round(Storm { level: :spark, number: 1 })
+  expect played.place_post(at(1, 4))
+  played.take_back()
+  var resumed = json.decode<Progress>(json.encode(Progress.of(played))).resume()
+  expect resumed == played and resumed.place_post(at(1, 4)) and not resumed.can_take_back()
+}
+
 test "saved posts that break the rules are left out" {
   places = [at(10, 5), at(0, 0), at(0, 0), at(1, 0), at(2, 0)]
   saved = Progress {

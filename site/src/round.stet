@@ -20,6 +20,7 @@ pub type Round {
   pub readonly has_flashed: Bool = false,
   // Whether an earlier round had already shown this bolt when this one flashed.
   pub readonly was_seen_before: Bool = false,
+  pub readonly has_taken_back: Bool,
 }
   // There's only one strike, and every post hears that one.
   claim @bolt == Figure.of(@storm.bolt().stretches)
@@ -37,11 +38,12 @@ pub type Round {
   claim @bolt.is_in_cloud() and @sketch.is_in_cloud()
   claim if @was_seen_before { @has_flashed }
 
-pub fn Round.new(storm: Storm, allowance: Size? = none) -> Round {
+pub fn Round.new(storm: Storm, allowance: Size? = none, has_taken_back: Bool = false) -> Round {
   claim result.storm == storm and result.posts.is_empty() and result.sketch.is_empty()
   claim result.allowance == allowance and not result.has_flashed
+  claim result.has_taken_back == has_taken_back
 
-  Round { storm, bolt: Figure.of(storm.bolt().stretches), allowance }
+  Round { storm, bolt: Figure.of(storm.bolt().stretches), allowance, has_taken_back }
 }
 
 pub fn Round.is_in_chase(self) -> Bool { @allowance is not none }
@@ -103,6 +105,18 @@ pub fn Round.place_post(edit self, place: Point) -> Bool {
   if not @can_place(place) { return false }
   @posts.push(Post { place, trace: hear(@bolt, place) })
   true
+}
+
+// A chase has no take-back, since a post that it has spent never comes back.
+pub fn Round.can_take_back(self) -> Bool {
+  not (@posts.is_empty() or @has_taken_back or @has_flashed or @is_in_chase())
+}
+
+// Removes the newest post, if the round allows that.
+pub fn Round.take_back(edit self) {
+  if not @can_take_back() { return }
+  _ = @posts.pop()
+  @has_taken_back = true
 }
 
 // The player is warned of a mirror line only until the flash.

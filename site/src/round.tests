@@ -18,6 +18,31 @@ test "a post can't go in the cloud, beside it, or on another, and there are only
   expect round.posts_left() == 0 and not round.place_post(at(0, 0))
 }
 
+test "the newest post can be taken back just once, and comes back without its arcs" {
+  var round = with_three_posts(first_spark)
+  bare = round.posts[2]
+  for i in 0..3 { round.set_arcs(i, round.posts[i].trace.claps()) }
+  round.set_sketch(Figure.of([line(11, 11, 8, 8)]))
+  before = round
+  round.take_back()
+  expect round == Round { ..before, posts: before.posts[..2], has_taken_back: true }
+
+  expect round.place_post(at(12, 13)) and not round.can_take_back()
+  round.take_back()
+  expect round.posts == before.posts[..2] + [bare]
+}
+
+test "nothing is taken back with no post, after the flash or in a chase" {
+  (has_post, has_flashed, allowance) =
+    each<(Bool, Bool, Size?)>((false, false, none), (true, true, none), (true, false, 3))
+  var round = Round(first_spark, allowance: allowance)
+  if has_post { expect round.place_post(at(1, 4)) }
+  if has_flashed { round.flash(was_seen_before: false) }
+  before = round
+  round.take_back()
+  expect round == before and not round.can_take_back()
+}
+
 test "a clap that the post didn't hear draws no arc" {
   var round = with_three_posts(first_spark)
   heard = round.posts[0].trace.claps()[0]
