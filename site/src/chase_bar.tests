@@ -1,6 +1,6 @@
 import test_tabs { BrowserTab, css, open_blank_tab, open_tab, role }
 import ./player {
-  click_at, drag_line, flash_short_line, next_storm, play_stage, point_to, sketch, standing,
+  click_at, drag_line, flash_short_line, glows_at, next_storm, play_stage, point_to, sketch, standing,
 }
 
 with test_tabs
@@ -8,10 +8,6 @@ with test_tabs
 const glowing = css(".unanimous")
 const masts = css("#posts .mast")
 const held_back = "There's no post to spare. One is held back for each storm still to come."
-
-fn glows_at(tab: BrowserTab, x: Int, y: Int) -> Bool {
-  tab.count(css(".unanimous[cx='{40 + 40 * x}'][cy='{610 - 40 * y}']")) == 1
-}
 
 fn expect_just_the_kinks(tab: BrowserTab) {
   expect [(11, 11), (8, 8), (9, 3), (8, 0), (6, 0)].all(((x, y)) => glows_at(tab, x, y))

@@ -150,6 +150,15 @@ fn play_strike(index: Int) {
   playback.play(:strike(index), @current.posts[index].trace, @current.posts[index].place)
 }
 
+pub fn take_back() {
+  @played.make(:take_back)
+
+  // Only the thunder at the post that's gone is stopped.
+  if playback.recording is some(:strike(index) | :sketch(index)) and index >= @current.posts.size {
+    playback.stop()
+  }
+}
+
 pub fn set_arcs(index: Int, claps: [Clap]) { @played.make(:set_arcs(index, claps)) }
 
 pub fn toggle_arc(index: Int, clap: Clap) { @played.make(:toggle_arc(index, clap)) }

@@ -81,3 +81,28 @@ test "your own thunder is the sketch's, and stops if the sketch changes"
   tab.click("Undo")
   expect tab.count(css(".ring")) == 0 and Speaker.stop.calls.size == 1
 }
+
+test "a take-back stops the thunder at its post, and no other" with Speaker = FakeSpeaker {} {
+  set_time_limit(120s)
+  (button, rings) = each(
+    (some("Strike at post A"), 1),
+    (some("Yours at post A"), 1),
+    (some("Yours at post B"), 0),
+    // B's strike plays as it's placed.
+    (none, 0),
+  )
+  tab = open_tab("/?storm=spark-1")
+  drag_line(tab, 11, 11, 8, 8)
+  click_at(tab, 1, 4)
+  click_at(tab, 19, 2)
+  if button is some(name) { tab.click(name) }
+  expect tab.count(css(".ring")) == 1
+  tab.click("Take back")
+  expect tab.count(css(".ring")) == rings and Speaker.stop.calls.size == 1 - rings
+
+  // At post A, the last of either thunder arrives at 3.56 s, and it dies away for 1.2 s more.
+  wait(4500ms)
+  expect tab.count(css(".ring")) == rings
+  wait(500ms)
+  expect tab.count(css(".ring")) == 0 and Speaker.stop.calls.size == 1
+}

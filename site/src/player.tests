@@ -25,6 +25,10 @@ pub fn place_three_posts(tab: BrowserTab) {
   click_at(tab, 14, 13)
 }
 
+pub fn glows_at(tab: BrowserTab, x: Int, y: Int) -> Bool {
+  tab.count(css(".unanimous[cx='{40 + 40 * x}'][cy='{610 - 40 * y}']")) == 1
+}
+
 // Reads a number from an attribute of the one element that matches.
 pub fn number(tab: BrowserTab, selector: Str, name: Str) -> F64 {
   tab.attribute(css(selector), name)?.to_float() else panic("{selector} has no number in {name}")

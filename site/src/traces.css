@@ -13,6 +13,10 @@ h2 {
   text-align: center;
 }
 
+/* Take back stands apart from the stepper, or fills a row of its own where there's no room. */
+footer { display: flex; flex-wrap: wrap; gap: 4px 20px }
+footer > :global(.stepper) { flex: 999 auto }
+
 header button[aria-pressed="true"] { background: var(--post); color: var(--night) }
 
 .summary { margin: 0 auto 0 0; color: var(--faint); font-size: 0.85rem; line-height: 1.1 }

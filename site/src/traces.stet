@@ -7,6 +7,7 @@ import ./playback
 import ./posts { letter }
 import ./round { Post }
 import ./stepper { Stepper }
+import ./take_back { TakeBack }
 import ./thunder { Trace }
 import ./travel
 
@@ -17,7 +18,7 @@ pub var probe: Probe? = none
 
 // A chart that's removed from under the pointer never hears it leave.
 task forget_probe {
-  restart on game.current.storm
+  restart on game.current.storm, game.current.has_taken_back
 
   @probe = none
 }
@@ -66,7 +67,10 @@ pub view TraceCard(post: Post, own: Trace, index: Int) {
       </button>
     </header>
     <Chart post={post} own={own} index={index} current={edit @current}/>
-    <Stepper post={post} index={index} current={edit @current}/>
+    <footer>
+      <Stepper post={post} index={index} current={edit @current}/>
+      if game.current.can_take_back() and index == game.current.posts.size - 1 { <TakeBack/> }
+    </footer>
   </section>
 }
 

@@ -1,0 +1,18 @@
+// The button that takes back the newest post.
+import icons { Icon }
+import ./game
+import ./pen
+
+pub view TakeBack() {
+  <button class="small ghost take-back" on.click={take_back()}>
+    <Icon name={icons.map_pin_x}/>"Take back"
+  </button>
+}
+
+// The keyboard goes on in the sky. The cursor is put away, so that a second Enter places no post.
+fn take_back() {
+  game.take_back()
+  pen.lift()
+  pen.leave()
+  Window.focus("sky")
+}
