@@ -4,15 +4,16 @@ import ./game
 import ./pen
 
 pub view TakeBack() {
-  <button class="small ghost take-back" on.click={take_back()}>
+  <button class="small ghost take-back" on.click={take_back(event)}>
     <Icon name={icons.map_pin_x}/>"Take back"
   </button>
 }
 
 // The keyboard goes on in the sky. The cursor is put away, so that a second Enter places no post.
-fn take_back() {
+fn take_back(click: PointerEvent) {
   game.take_back()
   pen.lift()
   pen.leave()
+  pen.ignore_double_tap(click)
   Window.focus("sky")
 }

@@ -1,4 +1,4 @@
-import test_tabs { BrowserTab, css, open_blank_tab, open_tab, role }
+import test_tabs { BrowserTab, css, open_blank_tab, open_tab, role, wait }
 import ./player { click_at, drag_line, glows_at, open_phone, place_three_posts, point_to, sketch }
 
 with test_tabs
@@ -167,6 +167,25 @@ test "by keyboard, a second Enter places nothing, and the emptied round is left 
   expect tab.address() != "/?storm=spark-1" and tab.count(role(:button, "Leave it")) == 0
   for key in ["up", "enter"] { tab.press_in(css("#sky"), key) }
   expect offered_at(tab) == ["Post A"]
+}
+
+test "on a phone that's held sideways, a double tap doesn't place the post again" {
+  tab = open_phone(568, 320)
+  click_at(tab, 1, 4)
+  tab.scroll_by(css(".trace-card"), 0.0, 900.0)
+  button = tab.bounding_box("Take back")
+  tab.finger_down("Take back", 8.0, 8.0)
+  tab.finger_up()
+
+  // The sky has scrolled under the finger. A later tap there is meant.
+  sky = tab.bounding_box(css("#sky"))
+  scale = 880.0 / sky.width
+  for placed in ["", "A"] {
+    tab.finger_down(css("#sky"), (button.x + 8.0 - sky.x) * scale, (button.y + 8.0 - sky.y) * scale)
+    tab.finger_up()
+    expect posts(tab) == placed
+    wait(1s)
+  }
 }
 
 test "a chase has no take-back" {
