@@ -4,8 +4,8 @@ import ./game
 table Step   | title: Str                                       | advice: Str {
   first_post | "Lightning has struck, somewhere in this cloud." | "Nobody saw the bolt, but you can redraw it from its thunder. Place a listening post beside or above the cloud."
   chase_post | "Lightning has struck, somewhere in this cloud." | "Six posts have to last for four storms, and each one is spent for good. Place one beside or above the cloud."
-  more_posts | "Hear the same strike from another side."        | "A post can't be moved, so place the next one well away from the others. Then their arcs will cross sharply."
-  last_post  | "Hear the same strike from another side."        | "A post can't be moved, so place the last one well away from the others. Don't line the posts up through the cloud."
+  more_posts | "Hear the same strike from another side."        | "Place the next post well away from the others. Then their arcs will cross sharply."
+  last_post  | "Hear the same strike from another side."        | "Place the last post well away from the others. Don't line the posts up through the cloud."
   arcs       | "Select the claps."                              | "Each dot over a trace is a clap, and draws an arc at its distance. Every kink, fork and tip is on an arc from every post."
   sketch     | "Sketch where the arcs agree."                   | "A point glows when all the posts have an arc through it. Drag from one point to another to draw a stretch."
   compare    | "Listen to your own thunder."                    | "It's the gold trace. Change your sketch until that fills the strike's shadow at every post, and then see the flash."

@@ -44,3 +44,16 @@ test "Help explains the chase" {
     "A chase is four storms, one of each level, on only six posts.",
   )
 }
+
+test "Help mentions the take-back, and the coach doesn't say that a post can't be moved" {
+  tab = open_tab("/?storm=spark-1")
+  for (row, post) in [(4, "next"), (8, "last")] {
+    click_at(tab, 1, row)
+    expect tab.has_text(css(".coach [role=status]"), "Place the {post} post well away")
+    expect not tab.has_text(css(".coach [role=status]"), "can't be moved")
+  }
+
+  tab.click("How to play")
+  expect tab.has_text(css("dialog"), "Once a round, before the flash, Take back")
+  expect tab.has_text(css("dialog"), "is spent for good, with no take-back")
+}

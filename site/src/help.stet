@@ -39,7 +39,11 @@ view Instructions() {
     "So thunder is the bolt itself, read out from its nearest part to its furthest."
   </p>
   <ol>
-    <li><b>"Place your posts"</b> " around the cloud. They all hear the same strike."</li>
+    <li>
+      <b>"Place your posts"</b>
+      " around the cloud. They all hear the same strike. Once a round, before the flash, Take back "
+      "on the newest post's card lets you place it again."
+    </li>
     <li>
       <b>"Select claps"</b>
       " to draw arcs. A point that every post agrees on glows, and may be a kink."
@@ -51,9 +55,10 @@ view Instructions() {
   <p>
     <b>"A chase"</b>
     " is four storms, one of each level, on only six posts. A post that's placed before the flash "
-    "is spent for good, and one is held back for each storm still to come. Points glow from the "
-    "first post on, so many are false, and the rumbles tell which are joined. The best chase has "
-    "the highest total, and then the fewest posts. It counts only if you'd seen none of its bolts."
+    "is spent for good, with no take-back, and one is held back for each storm still to come. "
+    "Points glow from the first post on, so many are false, and the rumbles tell which are joined. "
+    "The best chase has the highest total, and then the fewest posts. It counts only if you'd seen "
+    "none of its bolts."
   </p>
   <p>"In the sky, the arrow keys move the cursor, and Enter clicks."</p>
   <shortcuts.Sheet commands={commands.keyed}/>

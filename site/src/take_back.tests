@@ -38,7 +38,7 @@ test "the newest post is taken back and placed elsewhere, and the rest of the ro
   tab.click("Take back")
   expect posts(tab) == "AB" and tab.count(css(".trace-card")) == 2 and sketch(tab) == drawn
   expect tab.count(css(".arc")) == kept_arcs and tab.count(glowing) == 0
-  expect tab.has_text(advice, "the last one")
+  expect tab.has_text(advice, "Place the last post")
 
   click_at(tab, 10, 14)
   expect tab.has_text(css(".post-2 .summary"), "5 claps") and tab.count(css(".arc")) == kept_arcs
