@@ -1,6 +1,7 @@
 import test_tabs { BrowserTab, css, open_blank_tab, open_tab, role }
 import ./player {
-  click_at, drag_line, flash_short_line, glows_at, next_storm, play_stage, point_to, sketch, standing,
+  click_at, drag_line, flash_short_line, glows_at, next_storm, play_stage, point_to, sketch,
+  standing,
 }
 
 with test_tabs

@@ -37,6 +37,19 @@ pub type Round {
   }
   claim @bolt.is_in_cloud() and @sketch.is_in_cloud()
   claim if @was_seen_before { @has_flashed }
+  // A take-back that's been used stays used.
+  claim every method {
+    if old @has_taken_back { @has_taken_back }
+  }
+  // The only post that ever leaves its place is the newest, by a single storm's one take-back.
+  claim every method {
+    every i, post in old @posts {
+      (i < @posts.size and @posts[i].place == post.place)
+        or (i == old @posts.size - 1
+          and @has_taken_back
+          and not (old @has_taken_back or old @has_flashed or old @is_in_chase()))
+    }
+  }
 
 pub fn Round.new(storm: Storm, allowance: Size? = none, has_taken_back: Bool = false) -> Round {
   claim result.storm == storm and result.posts.is_empty() and result.sketch.is_empty()
@@ -109,11 +122,24 @@ pub fn Round.place_post(edit self, place: Point) -> Bool {
 
 // A chase has no take-back, since a post that it has spent never comes back.
 pub fn Round.can_take_back(self) -> Bool {
+  claim result
+    == (@posts.size > 0 and not @has_taken_back and not @has_flashed and @allowance is none)
+
   not (@posts.is_empty() or @has_taken_back or @has_flashed or @is_in_chase())
 }
 
 // Removes the newest post, if the round allows that.
 pub fn Round.take_back(edit self) {
+  claim if old @can_take_back() {
+    identical(self, Round { ..old self, posts: @posts, has_taken_back: true })
+      and @posts == (old @posts)[..old @posts.size - 1]
+  } else {
+    identical(self, old self)
+  }
+
+  // The player gets the post back, and may put it in the same place.
+  claim if old @can_take_back() { @can_place((old @posts)[old @posts.size - 1].place) }
+
   if not @can_take_back() { return }
   _ = @posts.pop()
   @has_taken_back = true
