@@ -38,6 +38,19 @@ const steps = [
   async wasKeptAlive => {
     if (!wasKeptAlive) throw new Error("expected that Chromium keeps the first page alive");
     await until(() => posts() === 2, "the first page takes up the later one's post");
+    location.assign("/?storm=squall-2");
+  },
+  async () => location.assign("/?storm=spark-1"),
+  async () => {
+    await until(() => button("Take back"), "the round still has its take-back");
+    const saved = sessionStorage.rounds;
+    button("Take back").click();
+    await until(() => sessionStorage.rounds !== saved, "the take-back is saved");
+    history.go(-2);
+  },
+  async wasKeptAlive => {
+    if (!wasKeptAlive) throw new Error("expected that Chromium keeps the first page alive again");
+    await until(() => posts() === 1 && !button("Take back"), "Back returns no take-back that a later page has used");
     location.assign("/?chase=1");
   },
   async () => {
