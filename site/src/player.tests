@@ -1,5 +1,7 @@
 // What page tests do to the page, in the grid's own terms.
 import test_tabs { BrowserTab, css, open_blank_tab }
+import ./frame
+import ./grid
 
 pub fn open_phone(width: Int, height: Int, storm: Str = "spark-1") -> BrowserTab {
   tab = open_blank_tab()
@@ -82,4 +84,55 @@ pub fn play_stage(tab: BrowserTab, stage: Int) {
   click_at(tab, 1, 4)
   flash_short_line(tab, stage)
   if stage < 4 { next_storm(tab) }
+}
+
+// A place in the window, in pixels. It stays put when the page moves under it.
+pub data Spot { x: F64, y: F64 }
+
+pub type Pointer = mouse | finger
+
+pub fn open_window(address: Str, width: Int, height: Int, pointer: Pointer) -> BrowserTab {
+  tab = open_blank_tab()
+  if pointer == :finger { tab.add_touch_screen() }
+  tab.resize(width, height)
+  tab.visit(address)
+  tab
+}
+
+// `across` and `down` are fractions of the target's size.
+pub fn spot_on(tab: BrowserTab, target: Str, across: F64 = 0.5, down: F64 = 0.5) -> Spot {
+  box = tab.bounding_box(target)
+  Spot { x: box.x + box.width * across, y: box.y + box.height * down }
+}
+
+// Where a grid point is now.
+pub fn spot_at(tab: BrowserTab, x: Int, y: Int) -> Spot {
+  spot_on(tab, css("#sky"), (40.0 + 40.0 * F64(x)) / 880.0, (610.0 - 40.0 * F64(y)) / 660.0)
+}
+
+// Clicks or taps whatever is at that spot.
+pub fn press(tab: BrowserTab, spot: Spot, pointer: Pointer) {
+  surface = css(if tab.count(css("dialog[open]")) > 0 { "dialog[open]" } else { "html" })
+  corner = tab.bounding_box(surface)
+  match pointer {
+    :mouse => {
+      tab.point_at(surface, spot.x - corner.x, spot.y - corner.y)
+      tab.pointer_down()
+      tab.pointer_up()
+    }
+    :finger => {
+      tab.finger_down(surface, spot.x - corner.x, spot.y - corner.y)
+      tab.finger_up()
+    }
+  }
+}
+
+// The grid points that the posts stand on, from A onward.
+pub fn post_places(tab: BrowserTab) -> List<(Int, Int)> {
+  List.filled_by(tab.count(css("#posts .mast")), i => {
+    shift = tab.attribute(css("#posts .mast.post-{i}"), "transform")
+    point = grid.all_points.first_where(point => frame.move_to(point) == shift)
+      else panic("a post is off the grid")
+    (Int(point.x), Int(point.y))
+  })
 }
