@@ -1,6 +1,7 @@
+import random
 import test_tabs { BrowserTab, css, wait }
-import ./player { Pointer, Spot, click_at, flash_short_line, open_window, post_places, press }
-import ./player { spot_on, standing }
+import ./player { Pointer, Spot, click_at, drag_line, flash_short_line, marks, open_window }
+import ./player { post_places, press, sketch, spot_at, spot_on, standing }
 
 with test_tabs
 
@@ -9,6 +10,8 @@ fn double_press(tab: BrowserTab, spot: Spot, pointer: Pointer) {
   wait(150ms)
   press(tab, spot, pointer)
 }
+
+fn is_dialog_open(tab: BrowserTab) -> Bool { tab.count(css("dialog[open]")) > 0 }
 
 // Places a post at (1, 4), and presses a button that asks before it gives that up.
 fn ask_to_leave(tab: BrowserTab, button: Str) {
@@ -22,7 +25,7 @@ test "a double press on Keep playing closes the dialog, and spends no post" {
   tab = open_window("/?chase=1", width, height, pointer)
   ask_to_leave(tab, "Chase")
   double_press(tab, spot_on(tab, "Keep playing"), pointer)
-  expect tab.count(css("dialog[open]")) == 0 and post_places(tab) == [(1, 4)]
+  expect not is_dialog_open(tab) and post_places(tab) == [(1, 4)]
   expect standing(tab) == "Storm 1 of 4, Spark, 5 posts left, Total 0"
 }
 
@@ -49,4 +52,50 @@ test "a double click on Next storm leaves the next storm's sky alone" {
   double_press(tab, spot_on(tab, "Next storm", down: 0.15), :mouse)
   expect post_places(tab).is_empty() and tab.count(css(".anchor")) == 0
   expect standing(tab) == "Storm 2 of 4, Squall, 5 posts left, Total 29"
+}
+
+// Scrolls the page, as far as it will go, to bring what's at one height in the window to another.
+fn scroll(tab: BrowserTab, from: F64, to: F64) { tab.scroll_by(css("html"), 0.0, from - to) }
+
+test "whichever button is pressed, the sky ignores a second press there, and takes a later one" {
+  set_time_limit(180s)
+  (address, pointer) = each(("/?storm=spark-1", Pointer.mouse), ("/?chase=1", Pointer.finger))
+  var rng = random.new(Int(pointer))
+
+  // In this window, the sky can be scrolled to where any button was.
+  tab = open_window(address, 390, 400, pointer)
+  tab.set_frame_rate(4)
+  for _ in 0..15 {
+    // A dialog is answered or closed, and the many claps would crowd out the other buttons.
+    buttons = css(
+      if is_dialog_open(tab) {
+        "dialog button:not(.examples *)"
+      } else {
+        "button:enabled:not(.clap)"
+      }
+    )
+
+    chosen = rng.below(tab.bounding_boxes(buttons).size)
+    if not is_dialog_open(tab) { scroll(tab, tab.bounding_boxes(buttons)[chosen].y, 300.0) }
+    box = tab.bounding_boxes(buttons)[chosen]
+    spot = Spot { x: box.x + box.width / 2.0, y: box.y + box.height / 2.0 }
+    press(tab, spot, pointer)
+    if not is_dialog_open(tab) {
+      scroll(tab, spot_at(tab, 10, 7).y, spot.y)
+      expect spot_at(tab, 0, 14).y < spot.y < spot_at(tab, 0, 0).y
+      before = marks(tab)
+      wait(150ms)
+      press(tab, spot, pointer)
+      expect marks(tab) == before
+
+      // A post and a line bring out the rest of the buttons.
+      wait(500ms)
+      tab.press("d")
+      click_at(tab, 1, 4)
+      drag_line(tab, 11, 11, 8, 8)
+      expect post_places(tab).has((1, 4)) and sketch(tab) != ""
+    }
+
+    wait(500ms)
+  }
 }

@@ -136,3 +136,8 @@ pub fn post_places(tab: BrowserTab) -> List<(Int, Int)> {
     (Int(point.x), Int(point.y))
   })
 }
+
+// All that presses have left in the sky: the posts, the sketch, and whether a line is begun.
+pub fn marks(tab: BrowserTab) -> (List<(Int, Int)>, Text, Bool) {
+  (post_places(tab), sketch(tab), tab.count(css(".anchor")) > 0)
+}
