@@ -1,7 +1,7 @@
 import random
 import test_tabs { BrowserTab, css, wait }
 import ./player { Pointer, Spot, click_at, drag_line, flash_short_line, marks, open_window }
-import ./player { post_places, press, sketch, spot_at, spot_on, standing }
+import ./player { point_to, post_places, press, sketch, spot_at, spot_on, standing }
 
 with test_tabs
 
@@ -52,6 +52,50 @@ test "a double click on Next storm leaves the next storm's sky alone" {
   double_press(tab, spot_on(tab, "Next storm", down: 0.15), :mouse)
   expect post_places(tab).is_empty() and tab.count(css(".anchor")) == 0
   expect standing(tab) == "Storm 2 of 4, Squall, 5 posts left, Total 29"
+}
+
+test "a quick press elsewhere still places a post" {
+  tab = open_window("/?chase=1", 1280, 800, :mouse)
+  ask_to_leave(tab, "Chase")
+  tab.click("Keep playing")
+  wait(150ms)
+  click_at(tab, 19, 2)
+  expect post_places(tab) == [(1, 4), (19, 2)]
+  expect standing(tab) == "Storm 1 of 4, Spark, 4 posts left, Total 0"
+}
+
+test "a press is ignored for just half a second, and just within 30 px" {
+  set_time_limit(120s)
+  (delay, off_x, off_y, posts) =
+    each((480ms, 20.0, 20.0, 1), (520ms, 0.0, 0.0, 2), (150ms, -22.0, 22.0, 2))
+
+  tab = open_window("/?chase=1", 1280, 800, :mouse)
+  ask_to_leave(tab, "Chase")
+  button = spot_on(tab, "Keep playing")
+  press(tab, button, :mouse)
+  wait(delay)
+  press(tab, Spot { x: button.x + off_x, y: button.y + off_y }, :mouse)
+  expect post_places(tab).size == posts
+}
+
+test "a press that's ignored leaves the focus where it was, and the keyboard isn't held up" {
+  (width, height, pointer) = each((1280, 800, Pointer.mouse), (667, 375, Pointer.finger))
+  tab = open_window("/?chase=1", width, height, pointer)
+  ask_to_leave(tab, "Chase")
+  double_press(tab, spot_on(tab, "Keep playing"), pointer)
+  expect tab.is_focused("Chase")
+  point_to(tab, 19, 6)
+  tab.press_in(css("#sky"), "enter")
+  expect post_places(tab) == [(1, 4), (19, 6)]
+}
+
+test "a button that's worked by a key holds up no press" {
+  tab = open_window("/?chase=1", 1280, 800, :mouse)
+  ask_to_leave(tab, "Chase")
+  button = spot_on(tab, "Keep playing")
+  tab.press_in("Keep playing", "enter")
+  press(tab, button, :mouse)
+  expect post_places(tab) == [(1, 4), (19, 6)]
 }
 
 // Scrolls the page, as far as it will go, to bring what's at one height in the window to another.

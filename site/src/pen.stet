@@ -1,5 +1,6 @@
 // What a pointer does in the sky. A gesture changes nothing until it's let go, so one that's
 // interrupted leaves no mark.
+import ./double_press
 import ./frame { Position }
 import ./game
 import ./grid { Point }
@@ -15,13 +16,6 @@ data Press { pointer: Int, origin: Position, start: Point, wiped: List<Stretch> 
 const eraser_radius = 0.4
 const least_drag = 0.5
 
-// Where a button was pressed in the window, in pixels, and when.
-data Tap { x: F64, y: F64, ms: F64 }
-
-// A press that's this close to a tap, in pixels and in time, is the second half of a double tap.
-const double_tap_reach = 30.0
-const double_tap_ms = 500.0
-
 pub var tool = Tool.pencil
 
 // Where the last click left the pencil. The next click draws a line from there.
@@ -29,7 +23,6 @@ pub var anchor: Point? = none
 
 var position: Position? = none
 var press: Press? = none
-var button_tap: Tap? = none
 
 // The pen is put away once the bolt has been seen.
 live tool_in_hand = if game.current.has_flashed { none } else { some(@tool) }
@@ -77,19 +70,10 @@ fn under_eraser(place: Position?) -> List<Stretch> {
   }
 }
 
-// Call this from a button that may scroll the sky under the finger that pressed it.
-pub fn ignore_double_tap(first: PointerEvent) {
-  @button_tap = Tap { x: first.client_x, y: first.client_y, ms: first.time_stamp }
-}
-
-fn is_double_tap(event: PointerEvent) -> Bool {
-  first = @button_tap else return false
-  event.time_stamp - first.ms < double_tap_ms
-    and (event.client_x - first.x).hypot(event.client_y - first.y) < double_tap_reach
-}
-
 pub fn put_down(event: PointerEvent) {
-  if @press is not none or is_double_tap(event) { return }
+  // A press that's ignored doesn't take the focus either.
+  if double_press.is_second_half(event) { return event.prevent_default() }
+  if @press is not none { return }
   if event.button != 0 { return lift() }
   here = frame.position_of(event)
   @position = here

@@ -1,5 +1,6 @@
 // The picture that the game is played on.
 import ./arcs { Arcs }
+import ./double_press
 import ./drawing { PenPreview, Sketch }
 import ./flash { Lightning }
 import ./frame
@@ -32,6 +33,7 @@ pub view Sky() {
       role="application"
       aria-label="The sky. The arrow keys move the cursor, and Enter places a post or draws."
       tabindex="0"
+      on.mount={double_press.watch_buttons()}
       on.keydown={pen.press_key(event)}
       on.pointerdown={pen.put_down(event)}
       on.pointermove={pen.move(event)}

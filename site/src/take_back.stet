@@ -4,16 +4,15 @@ import ./game
 import ./pen
 
 pub view TakeBack() {
-  <button class="small ghost take-back" on.click={take_back(event)}>
+  <button class="small ghost take-back" on.click={take_back()}>
     <Icon name={icons.map_pin_x}/>"Take back"
   </button>
 }
 
 // The keyboard goes on in the sky. The cursor is put away, so that a second Enter places no post.
-fn take_back(click: PointerEvent) {
+fn take_back() {
   game.take_back()
   pen.lift()
   pen.leave()
-  pen.ignore_double_tap(click)
   Window.focus("sky")
 }
