@@ -143,3 +143,12 @@ test "whichever button is pressed, the sky ignores a second press there, and tak
     wait(500ms)
   }
 }
+
+test "a double tap on the sky places one post, though the sky jumps when the lessons go" {
+  (height, scrolled) = each((664, 2000.0), (844, 120.0))
+  tab = open_window("/?chase=1", 390, height, :finger)
+  scroll(tab, scrolled, 0.0)
+  double_press(tab, spot_at(tab, 1, 4), :finger)
+  expect post_places(tab) == [(1, 4)]
+  expect standing(tab) == "Storm 1 of 4, Spark, 5 posts left, Total 0"
+}
