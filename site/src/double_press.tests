@@ -152,3 +152,19 @@ test "a double tap on the sky places one post, though the sky jumps when the les
   expect post_places(tab) == [(1, 4)]
   expect standing(tab) == "Storm 1 of 4, Spark, 5 posts left, Total 0"
 }
+
+test "in any window, however it's scrolled, a double press places one post, where it began" {
+  set_time_limit(120s)
+  var rng = random.new(each(1..=8))
+  (address, pointer) = (["/?chase=1", "/?storm=spark-1"][rng.below(2)], Pointer.all[rng.below(2)])
+  tab = open_window(address, rng.between(320, 900), rng.between(610, 900), pointer)
+  (x, y) = ([1, 19][rng.below(2)], rng.between(2, 12))
+  scroll(tab, spot_at(tab, x, y).y, F64(rng.between(40, 400)))
+
+  // No hand comes down on quite the same spot twice.
+  first = spot_at(tab, x, y)
+  press(tab, first, pointer)
+  wait(Duration.from_ms(rng.between(50, 450)))
+  press(tab, Spot { x: first.x, y: first.y + F64(rng.between(-29, 29)) }, pointer)
+  expect marks(tab) == ([(x, y)], "", false)
+}
