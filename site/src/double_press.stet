@@ -29,6 +29,11 @@ pub fn watch_buttons() {
   }, capture: true)
 }
 
+// Call this with the click or the tap that has just placed a post.
+pub fn note_post(click: PointerEvent) {
+  remember(Tap { x: click.client_x, y: click.client_y, ms: click.time_stamp })
+}
+
 pub fn is_second_half(press: PointerEvent) -> Bool {
   @recent.any(first => {
     first.is_recent_at(press.time_stamp)

@@ -1,7 +1,6 @@
 import random
 import test_tabs { BrowserTab, css, wait }
-import ./player { Pointer, Spot, click_at, drag_line, flash_short_line, marks, open_window }
-import ./player { point_to, post_places, press, sketch, spot_at, spot_on, standing }
+import ./player { Pointer, Spot, click_at, drag_line, flash_short_line, marks, open_window, point_to, post_places, press, sketch, spot_at, spot_on, standing }
 
 with test_tabs
 
@@ -167,4 +166,29 @@ test "in any window, however it's scrolled, a double press places one post, wher
   wait(Duration.from_ms(rng.between(50, 450)))
   press(tab, Spot { x: first.x, y: first.y + F64(rng.between(-29, 29)) }, pointer)
   expect marks(tab) == ([(x, y)], "", false)
+}
+
+test "quick clicks at different places each place a post, and a double click still ends a line" {
+  tab = open_window("/?storm=spark-1", 1280, 800, :mouse)
+  click_at(tab, 1, 4)
+  wait(150ms)
+  click_at(tab, 19, 2)
+  click_at(tab, 11, 11)
+  double_press(tab, spot_at(tab, 8, 8), :mouse)
+  click_at(tab, 9, 3)
+  expect post_places(tab) == [(1, 4), (19, 2)]
+  expect sketch(tab) == "M360 290L400 250M400 250L440 210M440 210L480 170"
+}
+
+test "each post's spot is ignored for its own half second, and an ignored press adds no more" {
+  tab = open_window("/?storm=spark-1", 390, 844, :finger)
+  press(tab, spot_at(tab, 1, 4), :finger)
+  wait(150ms)
+  press(tab, spot_at(tab, 19, 2), :finger)
+  wait(250ms)
+  press(tab, spot_at(tab, 1, 3), :finger)
+  expect post_places(tab) == [(1, 4), (19, 2)]
+  wait(150ms)
+  press(tab, spot_at(tab, 1, 3), :finger)
+  expect post_places(tab) == [(1, 4), (19, 2), (1, 3)]
 }

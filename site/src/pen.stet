@@ -106,7 +106,9 @@ pub fn let_go(event: PointerEvent) {
   if finished.pointer != event.id { return }
   move(event)
   if @cursor == finished.start {
+    posts_before = game.current.posts.size
     click(finished.start)
+    if game.current.posts.size > posts_before { double_press.note_post(event) }
   } else {
     if @next_line is some(line) { game.draw(line) }
     game.erase(@doomed)

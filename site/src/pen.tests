@@ -1,7 +1,7 @@
 import random { Rng }
 import test_tabs { BrowserTab, css, open_tab }
 import ./figure { Figure }
-import ./player { click_at, drag_line, point_to, sketch }
+import ./player { click_at, drag_line, pause, point_to, sketch }
 
 with test_tabs
 
@@ -71,6 +71,7 @@ test "a click on a post's letter plays that post, and doesn't place another" {
   tab = open_tab("/")
   click_at(tab, 1, 0)
   tab.press("escape")
+  pause()
   tab.point_at(sky, 80.0, 580.0)
   tab.pointer_down()
   tab.pointer_up()
@@ -80,6 +81,7 @@ test "a click on a post's letter plays that post, and doesn't place another" {
 test "a click at any edge of a post's sign or balloon doesn't place another post" {
   tab = open_tab("/")
   click_at(tab, 1, each(0, 4))
+  pause()
   (picture, sign) = (tab.bounding_box(sky), tab.bounding_boxes(css("#posts .solid"))[1])
   scale = 880.0 / picture.width
   for (across, down) in [(0.5, 0.0), (0.0, 0.5), (1.0, 0.5), (0.5, 1.0)] {

@@ -1,5 +1,5 @@
 // What page tests do to the page, in the grid's own terms.
-import test_tabs { BrowserTab, css, open_blank_tab }
+import test_tabs { BrowserTab, css, open_blank_tab, wait }
 import ./frame
 import ./grid
 
@@ -20,6 +20,9 @@ pub fn click_at(tab: BrowserTab, x: Int, y: Int) {
   tab.pointer_down()
   tab.pointer_up()
 }
+
+// Waits long enough that the next press can't be the second half of a double one.
+pub fn pause() { wait(500ms) }
 
 pub fn place_three_posts(tab: BrowserTab) {
   click_at(tab, 1, 0)
@@ -77,7 +80,10 @@ pub fn flash_short_line(tab: BrowserTab, stage: Int) {
 }
 
 // It's pressed by keyboard, since a click so soon after See the flash is taken for a double click.
-pub fn next_storm(tab: BrowserTab) { tab.press_in("Next storm", "enter") }
+pub fn next_storm(tab: BrowserTab) {
+  tab.press_in("Next storm", "enter")
+  pause()
+}
 
 // Plays one storm of chase 1 with one post and its short line, and goes on to any next one.
 pub fn play_stage(tab: BrowserTab, stage: Int) {

@@ -1,5 +1,5 @@
 import test_tabs { BrowserTab, css, open_tab }
-import ./player { click_at, drag_line, open_phone, place_three_posts, point_to }
+import ./player { click_at, drag_line, open_phone, pause, place_three_posts, point_to }
 
 with test_tabs
 
@@ -101,6 +101,7 @@ test "each post has its own current clap, and a new storm has none" {
 
   tab.click("New storm")
   tab.click("Leave it")
+  pause()
   place_three_posts(tab)
   expect marked(tab).is_empty() and tab.is_disabled(arc)
 }

@@ -1,5 +1,5 @@
 import test_tabs { BrowserTab, css, open_blank_tab, open_tab, role, wait }
-import ./player { click_at, drag_line, glows_at, open_phone, place_three_posts, point_to, sketch }
+import ./player { click_at, drag_line, glows_at, open_phone, pause, place_three_posts, point_to, sketch }
 
 with test_tabs
 
@@ -58,6 +58,7 @@ test "Redo outlasts a take-back, and a line that was begun doesn't swallow the n
   tab.click("Undo")
   click_at(tab, 8, 8)
   tab.click("Take back")
+  pause()
   click_at(tab, 19, 3)
   tab.click("Redo")
   expect posts(tab) == "AB" and sketch(tab) == "M240 410L280 490"
@@ -115,6 +116,7 @@ test "a post that's put back in the same place has no arcs and no current clap" 
   heard = tab.attribute(css(".post-1 .heard"), "d")
   expect tab.count(css(".current")) == 2 and tab.count(css(".arc")) == 2 and heard is not none
   tab.click("Take back")
+  pause()
   click_at(tab, 19, 2)
   expect tab.texts(css(".post-1 .summary")) == ["5 claps"]
   expect tab.attribute(css(".post-1 .heard"), "d") == heard and tab.is_disabled("Arc at post B")

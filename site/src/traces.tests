@@ -1,6 +1,8 @@
 import test_tabs { css, open_tab }
 import ./figure { Figure }
-import ./player { click_at, drag_line, draw_first_spark, number, place_three_posts, point_to }
+import ./player {
+  click_at, drag_line, draw_first_spark, number, pause, place_three_posts, point_to,
+}
 import ./shapes { at }
 import ./storm { Storm }
 
@@ -171,6 +173,7 @@ test "a distance that was being pointed at doesn't outlast its storm" {
   tab.click("See the flash")
   tab.hover(css(".chart"))
   tab.press_in("Another Spark", "enter")
+  pause()
   click_at(tab, 1, 0)
-  expect tab.count(css(".probe")) == 0
+  expect tab.count(css(".chart")) == 1 and tab.count(css(".probe")) == 0
 }
