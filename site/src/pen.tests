@@ -1,7 +1,10 @@
 import random { Rng }
 import test_tabs { BrowserTab, css, open_tab }
 import ./figure { Figure }
-import ./player { click_at, drag_line, pause, point_to, sketch }
+import ./player {
+  Pointer, Spot, click_at, drag_line, marks, open_window, pause, point_to, post_places, sketch,
+  spot_at, standing,
+}
 
 with test_tabs
 
@@ -101,6 +104,48 @@ test "a drag that starts outside the cloud, or is given up, does nothing" {
   tab.press("escape")
   tab.pointer_up()
   expect sketch(tab) == "" and tab.count(css("#posts .mast")) == 0
+}
+
+// Presses at the first spot, moves through the others, and lets go.
+fn swipe(tab: BrowserTab, pointer: Pointer, way: [Spot]) {
+  box = tab.bounding_box(sky)
+  for i, spot in way {
+    (x, y) = ((spot.x - box.x) * 880.0 / box.width, (spot.y - box.y) * 660.0 / box.height)
+    match pointer {
+      :mouse => {
+        tab.point_at(sky, x, y)
+        if i == 0 { tab.pointer_down() }
+      }
+      :finger => if i == 0 { tab.finger_down(sky, x, y) } else { tab.finger_move(sky, x, y) }
+    }
+  }
+
+  if pointer == :mouse { tab.pointer_up() } else { tab.finger_up() }
+}
+
+// Swipes straight from a grid point, by so many pixels to the right and down.
+fn swipe_from(tab: BrowserTab, pointer: Pointer, x: Int, y: Int, right: F64, down: F64) {
+  start = spot_at(tab, x, y)
+  swipe(tab, pointer, [start, Spot { x: start.x + right, y: start.y + down }])
+}
+
+test "a finger that swipes off the top or the bottom of the sky spends no post" {
+  tab = open_window("/?chase=1", 390, 844, :finger)
+  swipe_from(tab, :finger, 10, 14, 0.0, -120.0)
+  swipe_from(tab, :finger, 1, 0, 0.0, 250.0)
+  expect post_places(tab).is_empty()
+  expect standing(tab) == "Storm 1 of 4, Spark, 6 posts left, Total 0"
+}
+
+test "a drag off the sky or back to its start is no click, but a slip is" {
+  tab = open_window("/?chase=1", 1280, 800, :mouse)
+  swipe_from(tab, :mouse, 20, 5, 400.0, 0.0)
+  swipe(tab, :mouse, [spot_at(tab, 1, 4), spot_at(tab, 1, 8), spot_at(tab, 1, 4)])
+  expect post_places(tab).is_empty()
+  swipe_from(tab, :mouse, 20, 5, 8.0, 0.0)
+  swipe_from(tab, :mouse, 12, 6, 600.0, 0.0)
+  expect marks(tab)
+    == ([(20, 5)], "M520 370L560 370M560 370L600 370M600 370L640 370M640 370L680 370", false)
 }
 
 test "an interrupted touch draws nothing, and a second finger is ignored" {
