@@ -148,6 +148,42 @@ test "a drag off the sky or back to its start is no click, but a slip is" {
     == ([(20, 5)], "M520 370L560 370M560 370L600 370M600 370L640 370M640 370L680 370", false)
 }
 
+test "wherever a swipe ends, it places and begins nothing, and draws only from its own start" {
+  set_time_limit(180s)
+  pointer = each(Pointer.mouse, Pointer.finger)
+  var rng = random.new(Int(pointer))
+  tab = open_window("/?storm=spark-1", 1280, 800, pointer)
+  tab.set_frame_rate(4)
+  for _ in 0..16 {
+    start = rng.sample(grid.usable_points, 1)[0]
+    from = spot_at(tab, start.x, start.y)
+
+    // It gets just over half a cell away, and then goes back, or on to somewhere that may be off
+    // the sky.
+    (cell, angle) = (spot_at(tab, 1, 0).x - spot_at(tab, 0, 0).x, rng.float() * 6.3)
+    away = Spot { x: from.x + 0.55 * cell * angle.cos(), y: from.y + 0.55 * cell * angle.sin() }
+    (x, y) = if rng.below(2) == 0 {
+      (Int(start.x), Int(start.y))
+    } else {
+      (rng.between(-1, 25), rng.between(-2, 16))
+    }
+
+    // A line may have been begun by an earlier click.
+    if rng.below(2) == 0 { click_at(tab, 10, 5) }
+    swipe(tab, pointer, [from, away, spot_at(tab, x, y)])
+
+    end = Point { x: x.clamp(grid.cloud_left, grid.cloud_right), y: y.clamp(0, grid.cloud_top) }
+    lines: List<Stretch> = if start.is_in_cloud() and end != start {
+      [Stretch { from: start, to: end }]
+    } else {
+      []
+    }
+
+    expect marks(tab) == ([], frame.path(Figure.of(lines).links), false)
+    tab.press("ctrl+z")
+  }
+}
+
 test "an interrupted touch draws nothing, and a second finger is ignored" {
   tab = open_tab("/")
   tab.finger_down(sky, 240.0, 410.0)
