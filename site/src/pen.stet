@@ -10,9 +10,15 @@ pub type Tool = pencil | eraser
 
 // `start` is the grid point for `origin`, and `wiped` has the links that the eraser has passed
 // over.
-data Press { pointer: Int, origin: Position, start: Point, wiped: List<Stretch> = [] }
+data Press {
+  pointer: Int,
+  origin: Position,
+  start: Point,
+  is_drag: Bool = false,
+  wiped: List<Stretch> = [],
+}
 
-// These are in cells. A press that has slipped by less than `least_drag` is still a click.
+// These are in cells. A press is a click until it has moved by `least_drag`, and then never again.
 const eraser_radius = 0.4
 const least_drag = 0.5
 
@@ -52,7 +58,7 @@ fn snap(here: Position) -> Point {
 
 fn find_next_line() -> Stretch? {
   to = try @cursor
-  from = if @press is some(press) and press.start != to { press.start } else { try @anchor }
+  from = if @press is some(press) and press.is_drag { press.start } else { try @anchor }
   if @tool_in_hand == :pencil and from.is_in_cloud() and to.is_in_cloud() {
     stretch.between(from, to)
   } else {
@@ -83,6 +89,10 @@ pub fn put_down(event: PointerEvent) {
 pub fn move(event: PointerEvent) {
   if @press is some(press) and press.pointer != event.id { return }
   here = frame.position_of(event)
+  if edit @press is some(press) and here.distance_to(press.origin) >= least_drag {
+    press.is_drag = true
+  }
+
   if @tool_in_hand == :eraser { wipe(@position else here, here) }
   @position = here
 }
@@ -102,12 +112,11 @@ fn wipe(from: Position, to: Position) {
 }
 
 pub fn let_go(event: PointerEvent) {
-  finished = @press else return
-  if finished.pointer != event.id { return }
+  if @press?.pointer != event.id { return }
   move(event)
-  if @cursor == finished.start {
+  if @press is some(press) and not press.is_drag {
     posts_before = game.current.posts.size
-    click(finished.start)
+    click(press.start)
     if game.current.posts.size > posts_before { double_press.note_post(event) }
   } else {
     if @next_line is some(line) { game.draw(line) }

@@ -215,6 +215,14 @@ test "the eraser takes out all that one stroke crosses, and one Undo brings it b
   expect sketch(tab) == all_three
 }
 
+test "a stroke of the eraser takes what it crosses, even if it ends off the sky or at its start" {
+  tab = open_tab("/")
+  for x in [6, 14] { drag_line(tab, x, 3, x + 1, 7) }
+  tab.click("Erase")
+  swipe(tab, :mouse, [spot_at(tab, 10, 5), spot_at(tab, 25, 5), spot_at(tab, each(10, 25), 5)])
+  expect marks(tab) == ([], "M280 490L320 330", false)
+}
+
 test "a quick stroke of the eraser takes out lines that lie close together" {
   tab = open_tab("/")
   for y in [6, 7, 8] { drag_line(tab, 6, 3, 7, y) }
