@@ -1,6 +1,8 @@
+import random { Rng }
 import test_tabs { BrowserTab, css }
 import ./frame
-import ./player { marks, open_window, standing }
+import ./grid
+import ./player { click_at, drag_line, marks, open_window, post_places, standing }
 
 with test_tabs
 
@@ -55,4 +57,52 @@ test "a pinch spends no post if its other finger is off the sky" {
   tab.finger_up(finger: 2)
   tab.finger_up()
   expect marks(tab) == ([], "", false)
+}
+
+// Puts a finger down, slides it or lifts it, or presses a key. `down` has those that are down.
+fn fidget(tab: BrowserTab, edit down: Set<Int>, edit rng: Rng) {
+  (finger, point) = (rng.between(1, 3), rng.sample(grid.usable_points, 1)[0])
+  if down.add(finger) {
+    touch(tab, finger, point.x, point.y)
+  } else if rng.below(4) == 0 {
+    for key in ["up", "enter"] { tab.press_in(sky, key) }
+  } else if rng.below(3) == 0 or down.size == 1 {
+    slide(tab, finger, point.x, point.y)
+  } else {
+    tab.finger_up(finger: finger)
+    down.swap_remove(finger)
+  }
+}
+
+test "once two fingers are on the sky, nothing that follows marks it until they've all lifted" {
+  set_time_limit(180s)
+  var rng = random.new(each(1..=2))
+  tab = open_chase()
+  for x in [6, 10, 14] { drag_line(tab, x, 0, x, 11) }
+  for _ in 0..6 {
+    tab.press(["d", "e"][rng.below(2)])
+    if rng.below(2) == 0 { click_at(tab, 8, 5) }
+    before = marks(tab)
+
+    // The first finger may be part way through a stroke when the second comes.
+    points = rng.sample(grid.usable_points, 3)
+    touch(tab, 1, points[0].x, points[0].y)
+    if rng.below(2) == 0 { slide(tab, 1, points[1].x, points[1].y) }
+    touch(tab, 2, points[2].x, points[2].y)
+    var down = Set.of([1, 2])
+    for _ in 0..rng.below(10) { fidget(tab, edit down, edit rng) }
+    if rng.below(4) == 0 {
+      // An interrupted touch also ends a line that was begun.
+      tab.cancel_touch()
+      expect marks(tab) == (before.0, before.1, false)
+    } else {
+      for finger in down { tab.finger_up(finger: finger) }
+      expect marks(tab) == before
+    }
+  }
+
+  tab.press("escape")
+  touch(tab, 1, 1, 4)
+  tab.finger_up()
+  expect post_places(tab) == [(1, 4)]
 }
