@@ -59,6 +59,25 @@ test "a pinch spends no post if its other finger is off the sky" {
   expect marks(tab) == ([], "", false)
 }
 
+test "a thumb that rests off the sky doesn't stop a tap" {
+  tab = open_chase()
+  tab.finger_down(coach, 60.0, 40.0, finger: 2)
+  tab.finger_move(coach, 63.0, 38.0, finger: 2)
+  touch(tab, 1, 1, 4)
+  tab.finger_up()
+  expect post_places(tab) == [(1, 4)]
+}
+
+test "a finger that the sky ignores as a double tap still makes a pinch" {
+  tab = open_chase()
+  touch(tab, 1, 1, 4)
+  tab.finger_up()
+  touch(tab, 1, 1, 4)
+  touch(tab, 2, 19, 2)
+  for finger in [2, 1] { tab.finger_up(finger: finger) }
+  expect post_places(tab) == [(1, 4)]
+}
+
 // Puts a finger down, slides it or lifts it, or presses a key. `down` has those that are down.
 fn fidget(tab: BrowserTab, edit down: Set<Int>, edit rng: Rng) {
   (finger, point) = (rng.between(1, 3), rng.sample(grid.usable_points, 1)[0])

@@ -20,7 +20,7 @@ data Press {
 
 // These are in cells. A press is a click until it has moved by `least_drag`, and then never again.
 const eraser_radius = 0.4
-const least_drag = 0.5
+pub const least_drag = 0.5
 
 pub var tool = Tool.pencil
 
@@ -29,6 +29,11 @@ pub var anchor: Point? = none
 
 var position: Position? = none
 var press: Press? = none
+
+// While this is true the pen has no position, so nothing can be pressed, clicked or previewed.
+var is_pinching = false
+
+tested claim if @is_pinching { @position is none and @press is none }
 
 // The pen is put away once the bolt has been seen.
 live tool_in_hand = if game.current.has_flashed { none } else { some(@tool) }
@@ -79,7 +84,7 @@ fn under_eraser(place: Position?) -> List<Stretch> {
 pub fn put_down(event: PointerEvent) {
   // A press that's ignored doesn't take the focus either.
   if double_press.is_second_half(event) { return event.prevent_default() }
-  if @press is not none { return }
+  if @is_pinching or @press is not none { return }
   if event.button != 0 { return lift() }
   here = frame.position_of(event)
   @position = here
@@ -87,7 +92,7 @@ pub fn put_down(event: PointerEvent) {
 }
 
 pub fn move(event: PointerEvent) {
-  if @press is some(press) and press.pointer != event.id { return }
+  if @is_pinching or (@press is some(press) and press.pointer != event.id) { return }
   here = frame.position_of(event)
   if edit @press is some(press) and here.distance_to(press.origin) >= least_drag {
     press.is_drag = true
@@ -142,6 +147,7 @@ fn click(point: Point) {
 
 // The arrow keys move the cursor, and Enter or Space clicks.
 pub fn press_key(event: KeyEvent) {
+  if @is_pinching { return }
   match event.key {
     "ArrowLeft" => step(-1, 0)
     "ArrowRight" => step(1, 0)
@@ -172,6 +178,14 @@ fn step(across: Int, up: Int) {
 pub fn leave() {
   if @press is none { @position = none }
 }
+
+pub fn begin_pinch() {
+  @is_pinching = true
+  @press = none
+  @position = none
+}
+
+pub fn end_pinch() { @is_pinching = false }
 
 // Abandons whatever was begun.
 pub fn lift() {

@@ -184,7 +184,7 @@ test "wherever a swipe ends, it places and begins nothing, and draws only from i
   }
 }
 
-test "an interrupted touch draws nothing, and a second finger is ignored" {
+test "an interrupted touch draws nothing, and nor does one that a second finger joins" {
   tab = open_tab("/")
   tab.finger_down(sky, 240.0, 410.0)
   tab.finger_move(sky, 400.0, 210.0)
@@ -196,7 +196,7 @@ test "an interrupted touch draws nothing, and a second finger is ignored" {
   tab.finger_move(sky, 280.0, 490.0)
   tab.finger_up(finger: 2)
   tab.finger_up()
-  expect sketch(tab) == "M240 410L280 490" and tab.count(css("#posts .mast")) == 0
+  expect sketch(tab) == "" and tab.count(css("#posts .mast")) == 0
 }
 
 test "the eraser takes out all that one stroke crosses, and one Undo brings it back" {

@@ -2,6 +2,7 @@
 import ./arcs { Arcs }
 import ./double_press
 import ./drawing { PenPreview, Sketch }
+import ./fingers
 import ./flash { Lightning }
 import ./frame
 import ./game
@@ -33,7 +34,10 @@ pub view Sky() {
       role="application"
       aria-label="The sky. The arrow keys move the cursor, and Enter places a post or draws."
       tabindex="0"
-      on.mount={double_press.watch_buttons()}
+      on.mount={
+        double_press.watch_buttons()
+        fingers.watch()
+      }
       on.keydown={pen.press_key(event)}
       on.pointerdown={pen.put_down(event)}
       on.pointermove={pen.move(event)}
