@@ -23,8 +23,82 @@ async function placePost(row) {
   await until(() => sessionStorage.rounds !== saved, "a new post is saved");
 }
 
+const text = selector => document.querySelector(selector)?.textContent ?? "";
+const sketch = () => document.querySelector(".sketch").getAttribute("d");
+const isFresh = () => location.search === "?storm=spark-1" && posts() === 0 && sketch() === ""
+  && document.querySelector("[aria-label=Undo]")?.disabled;
+
+// Steers the keyboard's cursor to a grid point, and presses Enter there.
+async function enterAt(x, y) {
+  for (;;) {
+    const whereabouts = text("#whereabouts");
+    const [column, row] = whereabouts.match(/\d+/g)?.map(Number) ?? [-1, -1];
+    if (column === x && row === y) return press("Enter");
+    press(column < x ? "ArrowRight" : column > x ? "ArrowLeft" : row < y ? "ArrowUp" : "ArrowDown");
+    await until(() => text("#whereabouts") !== whereabouts, "the cursor moves");
+  }
+}
+
+async function drawShortLine() {
+  const saved = sessionStorage.rounds;
+  for (const [x, y] of [[11, 11], [8, 8], [8, 8]]) await enterAt(x, y);
+  await until(() => sketch() !== "" && sessionStorage.rounds !== saved, "the line is saved");
+}
+
+async function click(name) {
+  await until(() => button(name), `there's a button for ${name}`);
+  button(name).click();
+}
+
+// Plays on one page, and comes to the same round on a third.
+const playAndReturn = [
+  async () => {
+    await enterAt(1, 4);
+    await enterAt(19, 2);
+    await drawShortLine();
+    location.assign("/?storm=spark-2");
+  },
+  async () => location.assign("/?storm=spark-1"),
+];
+
+async function giveUpBy(...buttons) {
+  await until(() => posts() === 2, "the link finds the round");
+  for (const name of buttons) await click(name);
+  await until(() => location.search !== "?storm=spark-1", "the round is given up");
+}
+
 // What to do each time that a page is shown.
 const steps = [
+  ...playAndReturn,
+  async () => {
+    await giveUpBy("Take back", "New storm", "Leave it");
+    history.go(-2);
+  },
+  async wasKeptAlive => {
+    if (!wasKeptAlive) throw new Error("expected that Chromium keeps the given-up round's page alive");
+    await until(isFresh, "a round that's been given up starts afresh");
+    location.reload();
+  },
+  async () => {
+    await until(isFresh, "a reload shows the same");
+    await playAndReturn[0]();
+  },
+  playAndReturn[1],
+  async () => {
+    await giveUpBy("See the flash", "Another Spark");
+    history.go(-2);
+  },
+  async wasKeptAlive => {
+    if (!wasKeptAlive) throw new Error("expected that Chromium keeps the flashed round's page alive");
+    await until(isFresh, "a round that's been flashed and left starts afresh");
+    await until(() => text(".levels small") === "best 29", "its best stays");
+    await drawShortLine();
+    await click("See the flash");
+    await until(() => text(".points strong") === "29" && text(".seen"), "its storm stays seen");
+    await click("Another Spark");
+    await until(() => location.search !== "?storm=spark-1", "the round is given up again");
+    location.assign("/?storm=spark-1");
+  },
   async () => {
     await placePost(4);
     location.assign("/?storm=squall-2");
