@@ -3,7 +3,7 @@
 
 const posts = () => document.querySelectorAll("#posts .mast").length;
 const postsLeft = () => parseInt(document.querySelector(".chase-bar p + p").textContent);
-const button = name => [...document.querySelectorAll("button")].find(it => it.textContent === name);
+const button = name => [...document.querySelectorAll("button")].find(it => (it.ariaLabel ?? it.textContent) === name);
 const press = key => document.querySelector("#sky").dispatchEvent(new KeyboardEvent("keydown", { key, bubbles: true }));
 const report = verdict => fetch("/verdict", { method: "POST", body: verdict });
 
@@ -26,7 +26,7 @@ async function placePost(row) {
 const text = selector => document.querySelector(selector)?.textContent ?? "";
 const sketch = () => document.querySelector(".sketch").getAttribute("d");
 const isFresh = () => location.search === "?storm=spark-1" && posts() === 0 && sketch() === ""
-  && document.querySelector("[aria-label=Undo]")?.disabled;
+  && button("Undo")?.disabled;
 
 // Steers the keyboard's cursor to a grid point, and presses Enter there.
 async function enterAt(x, y) {
@@ -65,6 +65,74 @@ async function giveUpBy(...buttons) {
   await until(() => posts() === 2, "the link finds the round");
   for (const name of buttons) await click(name);
   await until(() => location.search !== "?storm=spark-1", "the round is given up");
+}
+
+// The sky's marks, the buttons under it and the stage of any chase.
+const board = () => JSON.stringify([
+  posts(), sketch(), document.querySelectorAll(".anchor").length, text(".chase-bar"),
+  [...document.querySelectorAll(".board button")].map(it => [it.textContent, it.disabled, it.ariaPressed]),
+]);
+
+// Each kind of thing that a page can hold of its round, whether or not that's saved.
+const works = {
+  "a post": () => enterAt(1, 4),
+  "a line": drawShortLine,
+  "a cleared line": () => drawShortLine().then(() => click("Clear the sketch")),
+  "an undone line": () => drawShortLine().then(() => click("Undo")),
+  "a begun line": () => enterAt(9, 3),
+  "the eraser": () => click("Erase"),
+  "a flash": () => drawShortLine().then(() => click("See the flash")),
+};
+
+async function leaveForNewStorm() {
+  const address = location.search;
+  await click("New storm");
+  await until(() => button("Leave it") || location.search !== address, "New storm asks or deals");
+  button("Leave it")?.click();
+  await until(() => location.search !== address, "the round is given up");
+}
+
+// Does some work on a fresh page, goes through `laterPages` at `address`, and comes back. A link to
+// a page's own address would replace it in the history, so each has something added.
+function journey(address, what, work, laterPages, check) {
+  const pages = [async () => {
+    sessionStorage.fresh = board();
+    await work();
+    await until(() => board() !== sessionStorage.fresh, `${what} shows`);
+    await new Promise(resolve => setTimeout(resolve, 50));
+    sessionStorage.asLeft = board();
+  }, ...laterPages];
+
+  return [
+    ...pages.map((play, i) => async () => {
+      await play();
+      if (i < laterPages.length) location.assign(`${address}&later`); else history.go(-laterPages.length);
+    }),
+    async wasKeptAlive => {
+      if (!wasKeptAlive) throw new Error(`expected that Chromium keeps alive the page with ${what}`);
+      await check();
+      location.reload();
+    },
+  ];
+}
+
+const nothing = async () => {};
+const visit = address => async () => location.assign(address);
+
+function journeysAt(address) {
+  const startsAfresh = what => () =>
+    until(() => board() === sessionStorage.fresh, `${address} starts afresh once it's given up with ${what}`);
+  const cleared = works["a cleared line"];
+  return [
+    visit(address),
+    ...Object.entries(works).flatMap(([what, work]) =>
+      journey(address, what, work, [leaveForNewStorm], startsAfresh(what))),
+
+    // What's saved then looks just like the round that the first page has.
+    ...journey(address, "a cleared line", cleared, [leaveForNewStorm, nothing], startsAfresh("Undo, and reopened")),
+    ...journey("/?storm=tempest-3", "a cleared line", cleared, [leaveForNewStorm], () =>
+      until(() => board() === sessionStorage.asLeft, "a round that wasn't given up keeps its Undo")),
+  ];
 }
 
 // What to do each time that a page is shown.
@@ -152,8 +220,19 @@ const steps = [
   async wasKeptAlive => {
     if (!wasKeptAlive) throw new Error("expected that Chromium still keeps that page alive");
     await until(() => posts() === 0 && postsLeft() === 6, "a chase that's been given up starts afresh");
-    await report("passed");
+    location.reload();
   },
+  ...journeysAt("/?storm=spark-3"),
+  ...journeysAt("/?chase=3"),
+  ...journey("/?chase=3", "a begun line", works["a begun line"], [async () => {
+    await works["a flash"]();
+    await click("Next storm");
+    await until(() => sessionStorage.rounds.includes('"level":"squall","number":3'), "the next storm is saved");
+  }], () => until(
+    () => text(".chase-bar").includes("Storm 2") && !document.querySelector(".anchor"),
+    "a line that was begun in one storm isn't finished in the next",
+  )),
+  () => report("passed"),
 ];
 
 addEventListener("pageshow", async event => {
