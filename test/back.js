@@ -1,5 +1,6 @@
 // Steps for chromium.py. A browser keeps a page alive for Back, which a page test's tab never does.
-// So a page can wake after a later one in the same tab has played on in its round or chase.
+// So a page can wake after a later one in the same tab has played on in its round or chase, or
+// given it up.
 
 const posts = () => document.querySelectorAll("#posts .mast").length;
 const postsLeft = () => parseInt(document.querySelector(".chase-bar p + p").textContent);

@@ -35,7 +35,6 @@ pub view NextStorm() {
 // The keyboard goes on in the sky. The cursor is put away, so that a second Enter spends no post.
 fn go_on() {
   game.go_on()
-  pen.choose(:pencil)
   pen.leave()
   Window.focus("sky")
 }

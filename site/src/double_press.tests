@@ -1,6 +1,9 @@
 import random
 import test_tabs { BrowserTab, css, wait }
-import ./player { Pointer, Spot, click_at, drag_line, flash_short_line, marks, open_window, point_to, post_places, press, sketch, spot_at, spot_on, standing }
+import ./player {
+  Pointer, Spot, click_at, drag_line, flash_short_line, marks, open_window, point_to, post_places,
+  press, sketch, spot_at, spot_on, standing,
+}
 
 with test_tabs
 

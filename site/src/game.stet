@@ -6,6 +6,7 @@ import widgets/toasts
 import ./bests
 import ./chase { Chase }
 import ./grid { Point }
+import ./pen
 import ./play { Play }
 import ./playback
 import ./progress { ChaseProgress, Progress }
@@ -28,6 +29,10 @@ pub live current = @played.round()
 pub live current_chase = if @played is :chase(chase) { some(chase) } else { none }
 pub var history = undo.History<Sketch>.new()
 
+// How often the tab had given this storm or chase up before. That tells this round from a later one
+// that looks the same, as two empty ones do, though Undo may have a whole sketch in one.
+var earlier_tries = @saved.value.times_given_up(@played.name())
+
 // What each post would hear if the sketch were the bolt.
 pub live own_traces = @current.posts.map(post => hear(@current.sketch, post.place))
 
@@ -47,7 +52,7 @@ task name_play_in_address {
 }
 
 task save_play {
-  restart on @played
+  restart on @played, @earlier_tries
 
   match @played {
     :single(round) => {
@@ -63,31 +68,25 @@ task save_play {
 
 fn opening_play() -> Play {
   if storm.read_number(router.query("chase") else "") is some(number) {
-    return :chase(open_chase(number))
+    return @saved.value.open(:chase(number))
   }
 
-  chosen = storm.named(router.query("storm") else "") else random_storm(:spark)
-  :single(if @saved.value.at(chosen) is some(earlier) { earlier.resume() } else { Round(chosen) })
+  @saved.value.open(:single(storm.named(router.query("storm") else "") else random_storm(:spark)))
 }
 
-fn open_chase(number: Number) -> Chase {
-  @saved.value.chase_at(number)?.resume() else Chase(number)
-}
-
-// Back may wake this page after a later one in the same tab has played on, or given its chase up.
+// Back may wake this page after a later one in the same tab has played on, or given up.
 fn catch_up() {
-  if @current_chase is some(chase) {
-    latest = open_chase(chase.number())
-    if latest != chase { take_up(:chase(latest)) }
-  } else {
-    latest = @saved.value.at(@current.storm) else return
-    if latest != Progress.of(@current) { take_up(:single(latest.resume())) }
-  }
+  name = @played.name()
+  latest = @saved.value.open(name)
+  if latest != @played or @saved.value.times_given_up(name) != @earlier_tries { take_up(latest) }
 }
 
+// Nothing that the page holds of the last round may reach the next.
 fn take_up(take next: Play) {
   playback.stop()
+  pen.choose(:pencil)
   @history.clear()
+  @earlier_tries = @saved.value.times_given_up(next.name())
   @played = next
 }
 
@@ -105,18 +104,14 @@ pub type Deal = single(Level) | chase
 
 // Gives up the round or the chase that's being played, for a new one.
 pub fn start(deal: Deal) {
-  (given_up, was_chase) = (@current.storm, @current_chase is not none)
+  given_up = @played.name()
   bests.refresh_seen()
   take_up(match deal {
     :single(level) => :single(Round(random_storm(level)))
     :chase => :chase(Chase(random_chase()))
   })
 
-  @saved.change(all => if was_chase {
-    all.forget_chase(given_up.number)
-  } else {
-    all.forget(given_up)
-  })
+  @saved.change(all => all.give_up(given_up))
 }
 
 pub fn go_on() {

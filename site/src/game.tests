@@ -78,6 +78,17 @@ test "a round plays on when it can't be saved, and is all saved once there's roo
   expect sketch(tab) == "M240 410L280 490M280 490L360 530"
 }
 
+test "a round that has never been saved plays on too" {
+  tab = open_blank_tab()
+  tab.set_storage_full(true)
+  tab.visit("/?storm=spark-1")
+  drag_line(tab, 5, 5, 6, 3)
+  tab.hide()
+  tab.show()
+  click_at(tab, 1, 4)
+  expect sketch(tab) == "M240 410L280 490" and tab.texts(css("#posts .mast")) == ["A"]
+}
+
 test "a muted page stays muted" {
   tab = open_tab("/")
   tab.press("m")

@@ -1,9 +1,22 @@
 // What a tab is playing: a single storm or a chase. Either way, there's one round in hand.
+import json { Json }
 import ./chase { Chase }
 import ./move { Move }
 import ./round { Round }
+import ./storm { Number, Storm }
 
 pub type Play = single(Round) | chase(Chase)
+
+// What an address can name.
+pub type Name = single(Storm) | chase(Number)
+pub Name is Json
+
+pub fn Play.name(self) -> Name {
+  match self {
+    :single(round) => :single(round.storm)
+    :chase(chase) => :chase(chase.number())
+  }
+}
 
 pub fn Play.round(self) -> Round {
   match self {

@@ -1,10 +1,19 @@
 // The rounds that a tab has open, one for each storm, and its chases. A link can take the tab to
 // another storm at any time, and Back has to find the first as it was left.
 import json { Json }
+import ./chase { Chase }
+import ./play { Name, Play }
 import ./progress { ChaseProgress, Progress }
+import ./round { Round }
 import ./storm { Level, Number, Storm, last_number }
 
-pub type Rounds { all: List<Progress>, chases: List<ChaseProgress> = [] }
+pub type Rounds {
+  all: List<Progress>,
+  chases: List<ChaseProgress> = [],
+  // A name is here once for each time that it was given up.
+  given_up: List<Name> = [],
+}
+
 pub Rounds is Json
 
 pub fn Rounds.new(first: Progress?) -> Rounds {
@@ -20,16 +29,16 @@ pub fn Rounds.at(self, storm: Storm) -> Progress? {
 pub fn Rounds.keep(edit self, latest: Progress) {
   claim @at(latest.storm) == latest
   claim every other: Storm { other == latest.storm or @at(other) == old @at(other) }
-  claim @chases == old @chases
+  claim @chases == old @chases and @given_up == old @given_up
 
   @forget(latest.storm)
   @all.push(latest)
 }
 
-pub fn Rounds.forget(edit self, storm: Storm) {
+fn Rounds.forget(edit self, storm: Storm) {
   claim @at(storm) is none
   claim every other: Storm { other == storm or @at(other) == old @at(other) }
-  claim @chases == old @chases
+  claim @chases == old @chases and @given_up == old @given_up
 
   @all.retain(saved => saved.storm != storm)
 }
@@ -41,7 +50,7 @@ pub fn Rounds.chase_at(self, number: Number) -> ChaseProgress? {
 }
 
 pub fn Rounds.keep_chase(edit self, latest: ChaseProgress) {
-  claim @chase_at(latest.number()) == latest and @all == old @all
+  claim @chase_at(latest.number()) == latest and @all == old @all and @given_up == old @given_up
   claim every other: Number {
     other == latest.number() or @chase_at(other) == old @chase_at(other)
   }
@@ -50,12 +59,49 @@ pub fn Rounds.keep_chase(edit self, latest: ChaseProgress) {
   @chases.push(latest)
 }
 
-pub fn Rounds.forget_chase(edit self, number: Number) {
-  claim @chase_at(number) is none and @all == old @all
+fn Rounds.forget_chase(edit self, number: Number) {
+  claim @chase_at(number) is none and @all == old @all and @given_up == old @given_up
   claim every other: Number { other == number or @chase_at(other) == old @chase_at(other) }
 
   @chases.retain(saved => saved.number() != number)
 }
+
+// What a reload, a link or Back finds under a name.
+pub fn Rounds.open(self, name: Name) -> Play {
+  claim result.name() == name
+
+  // With nothing saved, as after it's been given up, it starts afresh.
+  claim if name is :single(storm) and @at(storm) is none { result == :single(Round(storm)) }
+  claim if name is :chase(number) and @chase_at(number) is none { result == :chase(Chase(number)) }
+
+  match name {
+    :single(storm) => :single(@at(storm)?.resume() else Round(storm))
+    :chase(number) => :chase(@chase_at(number)?.resume() else Chase(number))
+  }
+}
+
+pub fn Rounds.give_up(edit self, name: Name) {
+  claim every other: Storm {
+    @at(other) == if name == :single(other) { none } else { old @at(other) }
+  }
+
+  claim every other: Number {
+    @chase_at(other) == if name == :chase(other) { none } else { old @chase_at(other) }
+  }
+
+  claim every other: Name {
+    @times_given_up(other) == old @times_given_up(other) + (if other == name { 1 } else { 0 })
+  }
+
+  match name {
+    :single(storm) => @forget(storm)
+    :chase(number) => @forget_chase(number)
+  }
+
+  @given_up.push(name)
+}
+
+pub fn Rounds.times_given_up(self, name: Name) -> Int { @given_up.count(it => it == name) }
 
 // All four storms of an open chase are open, since flashing one singly would spoil the chase.
 fn Rounds.is_open(self, storm: Storm) -> Bool {

@@ -26,6 +26,6 @@ test "no storm of an open chase is dealt singly, until the chase is given up" {
   var open = two_open()
   seen = storms_but(:supercell, [1, 2])
   expect open.storms_to_deal(:supercell, seen).map(it => it.name()) == ["supercell-2"]
-  open.forget_chase(1)
+  open.give_up(:chase(1))
   expect open.storms_to_deal(:supercell, seen).size == 2
 }

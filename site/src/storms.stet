@@ -4,7 +4,6 @@ import widgets/dialog
 import widgets/toasts
 import ./bests
 import ./game { Deal }
-import ./pen
 import ./storm { Level }
 
 live is_chasing = game.current_chase is not none
@@ -31,7 +30,6 @@ action start(deal: Deal) {
   }
 
   game.start(deal)
-  pen.choose(:pencil)
 }
 
 action share() {

@@ -1,5 +1,7 @@
 import test_tabs { BrowserTab, css, open_blank_tab, open_tab, role, wait }
-import ./player { click_at, drag_line, glows_at, open_phone, pause, place_three_posts, point_to, sketch }
+import ./player {
+  click_at, drag_line, glows_at, open_phone, pause, place_three_posts, point_to, sketch,
+}
 
 with test_tabs
 
