@@ -1,5 +1,5 @@
 #!/usr/bin/env python3
-"""Tries the built page on what a page test can't reach: Chromium's real Web Audio, and its real Back.
+"""Tries the built page on what a page test can't reach: Web Audio, Back and a refused clipboard.
 
 This serves the site with each file of steps in turn added to its page, which posts its verdict back.
 """
@@ -16,7 +16,9 @@ import tempfile
 import threading
 
 SECONDS_ALLOWED = 120
-STEPS = ["audio.js", "back.js"]
+
+# Each file of steps, and the address that it starts at.
+STEPS = {"audio.js": "/?storm=spark-1", "back.js": "/?storm=spark-1", "clipboard.js": "/?chase=1"}
 
 site = pathlib.Path(os.environ["SITE"])
 verdicts = queue.Queue()
@@ -58,7 +60,7 @@ def run(chromium, profile, steps):
     if os.environ.get("STET_NO_BROWSER_SANDBOX"):
         flags.append("--no-sandbox")
 
-    address = f"http://127.0.0.1:{server.server_port}/?storm=spark-1"
+    address = f"http://127.0.0.1:{server.server_port}{STEPS[steps]}"
     browser = subprocess.Popen(
         [chromium, *flags, address],
         stdout=subprocess.DEVNULL,

@@ -1,5 +1,5 @@
-import test_tabs { BrowserTab, css, open_tab }
-import ./player { click_at, drag_line, draw_first_spark, next_storm }
+import test_tabs { BrowserTab, css, open_tab, role }
+import ./player { click_at, drag_line, draw_first_spark, next_storm, pause, post_places }
 
 with test_tabs
 
@@ -34,6 +34,21 @@ test "a chase is coached from its first post, and offered another only while one
   next_storm(tab)
   click_at(tab, 1, 4)
   expect coaching(tab) == ("Select the claps.", false)
+}
+
+test "after a flash with no post, the coach offers one, which is just for listening" {
+  tab = open_tab("/?storm=spark-1")
+  drag_line(tab, 8, 8, 9, 3)
+  tab.click("See the flash")
+  expect tab.texts(css(".points strong")) == ["43"] and tab.is_visible("You caught part of it.")
+  advice = css(".coach [role=status]")
+  expect tab.has_text(advice, "You can still place a post, to hear what it sounded like.")
+
+  pause()
+  click_at(tab, 1, 4)
+  expect post_places(tab) == [(1, 4)] and tab.count(role(:button, "Take back")) == 0
+  expect tab.texts(css(".points strong")) == ["43"]
+  expect tab.texts(advice)[0].starts_with("There it is. Play the strike at any post")
 }
 
 test "Help explains the chase" {

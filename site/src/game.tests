@@ -1,6 +1,6 @@
 import random
 import test_tabs { BrowserTab, css, open_blank_tab, open_tab }
-import ./player { click_at, drag_line, sketch }
+import ./player { click_at, drag_line, post_places, sketch }
 
 with test_tabs
 
@@ -62,6 +62,23 @@ test "a round that was saved before a tab could keep several is still there" {
   )
   tab.visit("/?storm=spark-1")
   expect sketch(tab) == "M240 410L280 490"
+}
+
+test "a round from that old slot doesn't come back once it's been given up" {
+  tab = open_blank_tab()
+  tab.store(
+    :session,
+    "round",
+    `{"storm": {"level": "spark", "number": 1}, "posts": [{"place": {"x": 1, "y": 4}, "arcs": []}], "has_flashed": false, "lines": []}`,
+  )
+  tab.visit("/?storm=spark-1")
+  expect post_places(tab) == [(1, 4)]
+  tab.click("New storm")
+  tab.click("Leave it")
+  tab.visit("/?storm=spark-1")
+  expect post_places(tab).is_empty()
+  tab.reload()
+  expect post_places(tab).is_empty()
 }
 
 test "a round plays on when it can't be saved, and is all saved once there's room" {

@@ -70,6 +70,22 @@ test "a click outside the cloud, or Escape, ends a line without using up a post"
   expect sketch(tab) == "" and tab.count(css("#posts .mast")) == 0
 }
 
+test "a right click ends a line, and neither draws nor places a post" {
+  tab = open_tab("/?chase=1")
+  click_at(tab, 11, 11)
+  expect marks(tab) == ([], "", true)
+  for (x, y) in [(8, 8), (1, 4)] {
+    point_to(tab, x, y)
+    tab.right_click(sky)
+    expect tab.texts(css("#whereabouts"))[0].starts_with("Column {x}, row {y},")
+    expect marks(tab) == ([], "", false)
+  }
+
+  expect standing(tab) == "Storm 1 of 4, Spark, 6 posts left, Total 0"
+  click_at(tab, 9, 3)
+  expect marks(tab) == ([], "", true)
+}
+
 test "a click on a post's letter plays that post, and doesn't place another" {
   tab = open_tab("/")
   click_at(tab, 1, 0)
@@ -215,6 +231,19 @@ test "the eraser takes out all that one stroke crosses, and one Undo brings it b
   expect sketch(tab) == all_three
 }
 
+test "a click with the eraser places a post, and the next storm has the pencil in hand" {
+  tab = open_tab("/?storm=spark-1")
+  drag_line(tab, 11, 11, 8, 8)
+  drawn = sketch(tab)
+  tab.click("Erase")
+  pause()
+  click_at(tab, 1, 4)
+  expect marks(tab) == ([(1, 4)], drawn, false) and tab.attribute("Erase", "aria-pressed") == "true"
+  tab.click("New storm")
+  tab.click("Leave it")
+  expect tab.attribute("Draw", "aria-pressed") == "true"
+}
+
 test "a stroke of the eraser takes what it crosses, even if it ends off the sky or at its start" {
   tab = open_tab("/")
   for x in [6, 14] { drag_line(tab, x, 3, x + 1, 7) }
@@ -290,6 +319,16 @@ test "Undo and Redo step through lines and Clear, and skip a line that added not
   expect sketch(tab) == "M240 410L280 490"
 }
 
+test "Ctrl+Z undoes a line, and Ctrl+Shift+Z brings it back" {
+  tab = open_tab("/?storm=spark-1")
+  drag_line(tab, 11, 11, 8, 8)
+  tab.press("ctrl+z")
+  expect sketch(tab) == "" and tab.is_enabled("Redo")
+  tab.press("ctrl+shift+z")
+  expect sketch(tab) == "M360 290L400 250M400 250L440 210M440 210L480 170"
+  expect tab.is_disabled("Redo")
+}
+
 fn press_all(tab: BrowserTab, keys: Str) {
   for key in keys.split(' ') { tab.press(key) }
 }
@@ -310,6 +349,18 @@ test "the keyboard can place a post, draw, erase and see the flash" {
 
   tab.press_in("See the flash", "enter")
   expect tab.is_focused(css(".result"))
+}
+
+test "an Enter that's held down clicks only once" {
+  tab = open_tab("/?storm=spark-1")
+  tab.focus(sky)
+  press_all(tab, "up right right")
+  tab.key_down("enter")
+  tab.key_repeat("enter")
+  tab.key_up("enter")
+  expect marks(tab) == ([], "", true)
+  press_all(tab, "up enter")
+  expect sketch(tab) == "M200 450L200 410"
 }
 
 test "the cursor can step up past a post" {

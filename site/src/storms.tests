@@ -30,6 +30,13 @@ test "a friend who opens the copied link hears the same strike" {
   expect friend.attribute(css(".heard"), "d") == tab.attribute(css(".heard"), "d")
 }
 
+// test/clipboard.js tries a browser that refuses.
+test "the page says that a chase's link has been copied" {
+  tab = open_tab("/?chase=1")
+  tab.click("Copy a link to this chase")
+  expect tab.is_visible("Copied a link to this chase.")
+}
+
 test "Back from a fragment doesn't leave the last storm's name in the address" {
   tab = open_tab("/?storm=spark-1")
   tab.visit("/?storm=spark-1#sky")
@@ -69,6 +76,17 @@ test "leaving a storm that's under way asks first, and then leaves nothing of it
   expect tab.count(css("#posts .mast, .trace-card, .ring, .anchor")) == 0
 }
 
+test "the question says what would be lost, of a storm or of a chase" {
+  (address, question, loss) = each(
+    ("/?storm=spark-1", "Leave this storm?", "Your posts and your sketch will be lost."),
+    ("/?chase=1", "Leave this chase?", "Your posts, your sketches and your total will be lost."),
+  )
+  tab = open_tab(address)
+  click_at(tab, 1, 4)
+  tab.click("New storm")
+  expect tab.is_visible(question) and tab.is_visible(loss)
+}
+
 // A test's first random storm is always number 2870.
 test "Another Spark isn't the one that's just been seen" {
   tab = open_tab("/?storm=spark-2870")
@@ -76,6 +94,20 @@ test "Another Spark isn't the one that's just been seen" {
   tab.click("See the flash")
   tab.press_in("Another Spark", "enter")
   expect tab.address() != "/?storm=spark-2870" and tab.count(css(".bolt")) == 0
+}
+
+test "the next level is offered for a score of 90, and not for 84" {
+  (tip, points, verdict, offers) = each(
+    (8, "84", "You caught its shape.", "Another Spark"),
+    (6, "90", "Very nearly the bolt.", "Another Spark, Try a Squall"),
+  )
+  tab = open_tab("/?storm=spark-1")
+  drag_line(tab, 11, 11, 8, 8)
+  drag_line(tab, 8, 8, 9, 3)
+  drag_line(tab, 9, 3, tip, 0)
+  tab.click("See the flash")
+  expect tab.texts(css(".points strong")) == [points] and tab.is_visible(verdict)
+  expect tab.texts(css(".next button")).join(", ") == offers
 }
 
 test "a level's best score is kept, and a worse one doesn't replace it" {
