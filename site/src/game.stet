@@ -5,6 +5,7 @@ import extra/undo
 import widgets/toasts
 import ./bests
 import ./chase { Chase }
+import ./dealing
 import ./grid { Point }
 import ./pen
 import ./play { Play }
@@ -21,8 +22,12 @@ import ./thunder { Clap, hear }
 live only_round = storage.slot<Progress?>("round", none, area: :session)
 
 // Each tab keeps its own rounds, so that two tabs never overwrite each other's.
-live saved =
-  storage.slot("rounds", Rounds(@only_round.value), area: :session, on.outside_change: catch_up())
+live saved = storage.slot(
+  "rounds",
+  Rounds.from_old_slot(@only_round.value),
+  area: :session,
+  on.outside_change: catch_up(),
+)
 
 pub var played = opening_play()
 pub live current = @played.round()
@@ -57,7 +62,7 @@ task save_play {
   match @played {
     :single(round) => {
       latest = Progress.of(round)
-      @saved.change(all => all.keep(latest))
+      @saved.change(all => all.keep_single(latest))
     }
     :chase(chase) => {
       latest = ChaseProgress.of(chase)
@@ -68,16 +73,18 @@ task save_play {
 
 fn opening_play() -> Play {
   if storm.read_number(router.query("chase") else "") is some(number) {
-    return @saved.value.open(:chase(number))
+    return @saved.value.resume_or_start(:chase(number))
   }
 
-  @saved.value.open(:single(storm.named(router.query("storm") else "") else random_storm(:spark)))
+  @saved.value.resume_or_start(
+    :single(storm.named(router.query("storm") else "") else random_storm(:spark))
+  )
 }
 
 // Back may wake this page after a later one in the same tab has played on, or given up.
 fn catch_up() {
   name = @played.name()
-  latest = @saved.value.open(name)
+  latest = @saved.value.resume_or_start(name)
   if latest != @played or @saved.value.times_given_up(name) != @earlier_tries { take_up(latest) }
 }
 
@@ -91,14 +98,10 @@ fn take_up(take next: Play) {
 }
 
 fn random_storm(level: Level) -> Storm {
-  choices = @saved.value.storms_to_deal(level, bests.seen_storms())
-  choices[Random.below(choices.size)]
+  dealing.random_storm(level, @saved.value, bests.seen_storms())
 }
 
-fn random_chase() -> Number {
-  choices = @saved.value.chases_to_deal(bests.seen_storms())
-  choices[Random.below(choices.size)]
-}
+fn random_chase() -> Number { dealing.random_chase(@saved.value, bests.seen_storms()) }
 
 pub type Deal = single(Level) | chase
 
