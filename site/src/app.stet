@@ -1,9 +1,11 @@
 // The Shape of Thunder: redraw a hidden lightning bolt from what a few listening posts hear.
 import icons { Icon }
+import router
 import widgets/dialog { ConfirmDialog }
 import widgets/shortcuts
 import widgets/toasts { ToastList }
 import widgets/tooltips { Tooltips }
+import ./address { Address }
 import ./bests
 import ./chase { Chase }
 import ./chase_bar { ChaseBar, NextStorm }
@@ -18,11 +20,13 @@ import ./play { Play }
 import ./playback
 import ./progress { Progress }
 import ./round { Round }
+import ./saving
 import ./sky { Sky }
 import ./speaker { Speaker, WebAudio }
 import ./storm { Storm }
 import ./storms { ChaseButton, LevelPicker, StormButtons, WhatNext }
 import ./summary { Summary }
+import ./switching
 import ./toolbar { Toolbar }
 import ./traces { TraceCard }
 
@@ -32,7 +36,7 @@ claim never uses Storm.bolt except [Round.new]
 // Nor may anything peek by flashing a spare round. Only the player's flash, or a saved one, shows
 // it.
 claim never uses Round.flash except [game.flash, Progress.resume]
-claim never uses Progress.resume except [game.opening_play, game.catch_up]
+claim never uses Progress.resume except [game.opening_attempt, switching.catch_up]
 
 // Only a flash uses up a storm, and only a flash can set a best score.
 claim never uses bests.note_flash except [game.flash]
@@ -50,8 +54,18 @@ claim before bests.record_chase(offered) {
 }
 
 // A round or a chase that's under way is given up only if the player has agreed to that.
-claim before game.start(_) {
+claim before switching.start(_) {
   Play.is_under_way returned false or dialog.confirm returned true
+}
+
+// Nothing may go around that question, or around clearing away the last round.
+claim never uses saving.give_up except [switching.start]
+claim never uses game.switch_to except [switching.start, switching.go_on, switching.catch_up]
+
+// The address always names just the storm or the chase, so that it can be shared.
+tested claim (router.query("storm"), router.query("chase")) == match game.played {
+  :single(round) => (some(round.storm.name()), none)
+  :chase(chase) => (none, some("{chase.number()}"))
 }
 
 with Speaker = WebAudio {}
@@ -77,7 +91,7 @@ view Page() {
       </button>
       <Help/>
     </header>
-    <main class.chasing={game.current_chase is not none}>
+    <main class.chasing={game.is_chasing}>
       <Coach/>
       if game.current_chase is some(chase) { <ChaseBar chase={chase}/> }
       <div class="board">
@@ -102,6 +116,7 @@ view Page() {
         }
       </div>
     </main>
+    <Address name={game.played.name()}/>
     <ConfirmDialog/>
     <ToastList/>
     <Tooltips/>

@@ -1,8 +1,8 @@
 // Where a chase stands, and the way on to its next storm.
 import icons { Icon }
 import ./chase { Chase, post_count, storm_count }
-import ./game
 import ./pen
+import ./switching
 
 pub view ChaseBar(chase: Chase) {
   <section class="chase-bar" aria-label="Chase {chase.number()}" aria-live="polite">
@@ -34,7 +34,7 @@ pub view NextStorm() {
 
 // The keyboard goes on in the sky. The cursor is put away, so that a second Enter spends no post.
 fn go_on() {
-  game.go_on()
+  switching.go_on()
   pen.leave()
   Window.focus("sky")
 }

@@ -20,7 +20,6 @@ const offer = "Or spend another post. Don't line the posts up through the cloud.
 fn Step.takes_offer(self) -> Bool { self is :arcs | :sketch | :compare }
 
 live step = next_step()
-live is_chasing = game.current.is_in_chase()
 
 fn next_step() -> Step {
   posts = game.current.posts
@@ -29,10 +28,10 @@ fn next_step() -> Step {
   }
 
   if posts.is_empty() {
-    return if @is_chasing { :chase_post } else { :first_post }
+    return if game.is_chasing { :chase_post } else { :first_post }
   }
 
-  if not @is_chasing {
+  if not game.is_chasing {
     if game.current.posts_left() > 1 { return :more_posts }
     if game.current.posts_left() == 1 { return :last_post }
   }
@@ -47,10 +46,10 @@ fn next_step() -> Step {
 pub view Coach() {
   <div class="coach">
     for other in Step.all {
-      <p class="room"><Advice step={other} can_offer={@is_chasing}/></p>
+      <p class="room"><Advice step={other} can_offer={game.is_chasing}/></p>
     }
     <p role="status">
-      <Advice step={@step} can_offer={@is_chasing and game.current.posts_left() > 0}/>
+      <Advice step={@step} can_offer={game.is_chasing and game.current.posts_left() > 0}/>
     </p>
   </div>
 }

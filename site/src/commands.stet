@@ -1,6 +1,7 @@
 // What the buttons and the keys can do, so that the two always agree.
 import widgets/shortcuts { Command }
 import ./game
+import ./sketching
 import ./pen
 import ./playback
 
@@ -21,9 +22,9 @@ pub fn run(chosen: Action) {
   match chosen {
     :pencil => pen.choose(:pencil)
     :eraser => pen.choose(:eraser)
-    :undo => game.undo_change()
-    :redo => game.redo_change()
-    :clear => game.erase(game.current.sketch.links)
+    :undo => sketching.undo_change()
+    :redo => sketching.redo_change()
+    :clear => sketching.erase(game.current.sketch.links)
     :flash => game.flash()
     :cancel => playback.stop()
     :mute => playback.toggle_mute()

@@ -3,6 +3,7 @@
 import ./double_press
 import ./frame { Position }
 import ./game
+import ./sketching
 import ./grid { Point }
 import ./stretch { Stretch }
 
@@ -124,8 +125,8 @@ pub fn let_go(event: PointerEvent) {
     click(press.start)
     if game.current.posts.size > posts_before { double_press.note_post(event) }
   } else {
-    if @next_line is some(line) { game.draw(line) }
-    game.erase(@doomed)
+    if @next_line is some(line) { sketching.draw(line) }
+    sketching.erase(@doomed)
     @anchor = none
   }
 
@@ -134,13 +135,13 @@ pub fn let_go(event: PointerEvent) {
 
 fn click(point: Point) {
   if not @doomed.is_empty() {
-    game.erase(@doomed)
+    sketching.erase(@doomed)
   } else if not point.is_in_cloud() {
     // A click outside the cloud ends a line, and mustn't use up a post as well.
     if @anchor is none { game.listen_at(point) }
     @anchor = none
   } else if @tool_in_hand == :pencil {
-    if @next_line is some(line) { game.draw(line) }
+    if @next_line is some(line) { sketching.draw(line) }
     @anchor = if @anchor == point { none } else { point }
   }
 }

@@ -30,7 +30,10 @@ pub fn Rounds.single_at(self, storm: Storm) -> Progress? {
 
 pub fn Rounds.keep_single(edit self, latest: Progress) {
   claim @single_at(latest.storm) == latest
-  claim every other: Storm { other == latest.storm or @single_at(other) == old @single_at(other) }
+  claim every other: Storm {
+    other == latest.storm or @single_at(other) == old @single_at(other)
+  }
+
   claim @chases == old @chases and @given_up == old @given_up
 
   @forget_single(latest.storm)
@@ -52,7 +55,9 @@ pub fn Rounds.chase_at(self, number: Number) -> ChaseProgress? {
 }
 
 pub fn Rounds.keep_chase(edit self, latest: ChaseProgress) {
-  claim @chase_at(latest.number()) == latest and @singles == old @singles and @given_up == old @given_up
+  claim @chase_at(latest.number()) == latest
+    and @singles == old @singles
+    and @given_up == old @given_up
   claim every other: Number {
     other == latest.number() or @chase_at(other) == old @chase_at(other)
   }
@@ -68,18 +73,32 @@ fn Rounds.forget_chase(edit self, number: Number) {
   @chases.retain(saved => saved.number() != number)
 }
 
+// One go at a storm or a chase, which ends when that's given up. Two goes can have the same moves
+// and still differ in what isn't saved, as two empty rounds do if Undo has a whole sketch in one.
+// `earlier_tries` tells them apart, so a page that Back wakes can see that its own go has ended.
+pub data Attempt { play: Play, earlier_tries: Int }
+
+pub fn Rounds.attempt(self, take play: Play) -> Attempt {
+  Attempt { earlier_tries: @times_given_up(play.name()), play }
+}
+
 // What a reload, a link or Back finds under a name.
-pub fn Rounds.resume_or_start(self, name: Name) -> Play {
-  claim result.name() == name
+pub fn Rounds.resume_or_start(self, name: Name) -> Attempt {
+  claim result.play.name() == name
 
   // With nothing saved, as after it's been given up, it starts afresh.
-  claim if name is :single(storm) and @single_at(storm) is none { result == :single(Round(storm)) }
-  claim if name is :chase(number) and @chase_at(number) is none { result == :chase(Chase(number)) }
+  claim if name is :single(storm) and @single_at(storm) is none {
+    result.play == :single(Round(storm))
+  }
 
-  match name {
+  claim if name is :chase(number) and @chase_at(number) is none {
+    result.play == :chase(Chase(number))
+  }
+
+  @attempt(match name {
     :single(storm) => :single(@single_at(storm)?.resume() else Round(storm))
     :chase(number) => :chase(@chase_at(number)?.resume() else Chase(number))
-  }
+  })
 }
 
 pub fn Rounds.give_up(edit self, name: Name) {
@@ -103,4 +122,4 @@ pub fn Rounds.give_up(edit self, name: Name) {
   @given_up.push(name)
 }
 
-pub fn Rounds.times_given_up(self, name: Name) -> Int { @given_up.count(it => it == name) }
+fn Rounds.times_given_up(self, name: Name) -> Int { @given_up.count(it => it == name) }

@@ -3,14 +3,14 @@ import icons { Icon }
 import widgets/dialog
 import widgets/toasts
 import ./bests
-import ./game { Deal }
+import ./game
 import ./storm { Level }
+import ./switching { Deal }
 
-live is_chasing = game.current_chase is not none
-live noun = if @is_chasing { "chase" } else { "storm" }
+live noun = if game.is_chasing { "chase" } else { "storm" }
 
 // No level is the chosen one in a chase, so each of their buttons leaves it.
-live chosen_level = if @is_chasing { none } else { some(game.current.storm.level) }
+live chosen_level = if game.is_chasing { none } else { some(game.current.storm.level) }
 
 action start(deal: Deal) {
   skip if running
@@ -18,7 +18,7 @@ action start(deal: Deal) {
   if game.played.is_under_way() {
     is_sure = await dialog.confirm(
       "Leave this {@noun}?",
-      detail: if @is_chasing {
+      detail: if game.is_chasing {
         "Your posts, your sketches and your total will be lost."
       } else {
         "Your posts and your sketch will be lost."
@@ -29,7 +29,7 @@ action start(deal: Deal) {
     if not is_sure { return }
   }
 
-  game.start(deal)
+  switching.start(deal)
 }
 
 action share() {
@@ -61,7 +61,11 @@ pub view LevelPicker() {
 
 pub view ChaseButton() {
   <div class="segmented chase">
-    <button aria-pressed={@is_chasing} data-tip="Four storms on six posts" on.click={start(:chase)}>
+    <button
+      aria-pressed={game.is_chasing}
+      data-tip="Four storms on six posts"
+      on.click={start(:chase)}
+    >
       "Chase"
       if bests.best_chase is some(best) {
         " "

@@ -2,6 +2,7 @@
 import icons { Icon }
 import ./commands { run }
 import ./game
+import ./sketching
 import ./pen
 
 pub view Toolbar() {
@@ -18,7 +19,7 @@ pub view Toolbar() {
       class="ghost icon"
       aria-label="Undo"
       data-tip="Undo"
-      disabled={not game.history.can_undo()}
+      disabled={not sketching.history.can_undo()}
       on.click={run(:undo)}
     >
       <Icon name={icons.undo_2}/>
@@ -27,7 +28,7 @@ pub view Toolbar() {
       class="ghost icon"
       aria-label="Redo"
       data-tip="Redo"
-      disabled={not game.history.can_redo()}
+      disabled={not sketching.history.can_redo()}
       on.click={run(:redo)}
     >
       <Icon name={icons.redo_2}/>
