@@ -32,9 +32,7 @@ pub view NextStorm() {
   <button class="primary" on.click={go_on()}>"Next storm"<Icon name={icons.arrow_right}/></button>
 }
 
-// The keyboard goes on in the sky. The cursor is put away, so that a second Enter spends no post.
 fn go_on() {
   switching.go_on()
-  pen.leave()
-  Window.focus("sky")
+  pen.return_to_sky()
 }

@@ -18,7 +18,7 @@ pub live keyed: List<Command<Action>> = [
 ]
 
 pub fn run(chosen: Action) {
-  pen.lift()
+  pen.abandon()
   match chosen {
     :pencil => pen.choose(:pencil)
     :eraser => pen.choose(:eraser)

@@ -35,14 +35,18 @@ fn opening_attempt() -> Attempt {
 // This is for switching.stet, which first clears away what the page holds of the last round.
 pub fn switch_to(take next: Attempt) { @attempt = next }
 
-// Places a post if there's room for one, and plays what the post at that place hears.
-pub fn listen_at(place: Point) {
+// Places a post if there's room for one, and plays what the post at that place hears. Returns
+// whether it placed one.
+pub fn listen_at(place: Point) -> Bool {
+  is_placed = @current.can_place(place)
   @attempt.play.make(:place_post(place))
   if @current.post_at(place) is some(index) {
     play_strike(index)
   } else if @current_chase is some(chase) {
     toasts.show(refusal.why_no_more_posts(chase))
   }
+
+  is_placed
 }
 
 fn play_strike(index: Int) {

@@ -1,5 +1,5 @@
-// What a pointer does in the sky. A gesture changes nothing until it's let go, so one that's
-// interrupted leaves no mark.
+// What a pointer or the keyboard does in the sky. A gesture changes nothing until it's let go, so
+// one that's interrupted leaves no mark.
 import ./double_press
 import ./frame { Position }
 import ./game
@@ -8,6 +8,8 @@ import ./grid { Point }
 import ./stretch { Stretch }
 
 pub type Tool = pencil | eraser
+
+pub type Input = down(PointerEvent) | move(PointerEvent) | up(PointerEvent) | key(KeyEvent)
 
 // `start` is the grid point for `origin`, and `wiped` has the links that the eraser has passed
 // over.
@@ -31,7 +33,7 @@ pub var anchor: Point? = none
 var position: Position? = none
 var press: Press? = none
 
-// While this is true the pen has no position, so nothing can be pressed, clicked or previewed.
+// While this is true the pen takes no input and has no position, so nothing is previewed either.
 var is_pinching = false
 
 tested claim if @is_pinching { @position is none and @press is none }
@@ -82,18 +84,29 @@ fn under_eraser(place: Position?) -> List<Stretch> {
   }
 }
 
-pub fn put_down(event: PointerEvent) {
-  // A press that's ignored doesn't take the focus either.
-  if double_press.is_second_half(event) { return event.prevent_default() }
-  if @is_pinching or @press is not none { return }
-  if event.button != 0 { return lift() }
+// All that could make a move comes through here, so this is where accidents are ignored.
+pub fn handle(input: Input) {
+  // The second half of a double press doesn't take the focus either.
+  if input is :down(event) and double_press.is_second_half(event) { return event.prevent_default() }
+  if @is_pinching { return }
+  match input {
+    :down(event) => put_down(event)
+    :move(event) => move(event)
+    :up(event) => let_go(event)
+    :key(event) => press_key(event)
+  }
+}
+
+fn put_down(event: PointerEvent) {
+  if @press is not none { return }
+  if event.button != 0 { return abandon() }
   here = frame.position_of(event)
   @position = here
   @press = Press { pointer: event.id, origin: here, start: snap(here), wiped: under_eraser(here) }
 }
 
-pub fn move(event: PointerEvent) {
-  if @is_pinching or (@press is some(press) and press.pointer != event.id) { return }
+fn move(event: PointerEvent) {
+  if @press is some(press) and press.pointer != event.id { return }
   here = frame.position_of(event)
   if edit @press is some(press) and here.distance_to(press.origin) >= least_drag {
     press.is_drag = true
@@ -117,13 +130,12 @@ fn wipe(from: Position, to: Position) {
   }
 }
 
-pub fn let_go(event: PointerEvent) {
+fn let_go(event: PointerEvent) {
   if @press?.pointer != event.id { return }
   move(event)
   if @press is some(press) and not press.is_drag {
-    posts_before = game.current.posts.size
-    click(press.start)
-    if game.current.posts.size > posts_before { double_press.note_post(event) }
+    has_placed_post = click(press.start)
+    if has_placed_post { double_press.note_post(event) }
   } else {
     if @next_line is some(line) { sketching.draw(line) }
     sketching.erase(@doomed)
@@ -133,22 +145,24 @@ pub fn let_go(event: PointerEvent) {
   @press = none
 }
 
-fn click(point: Point) {
+// Returns whether that placed a post.
+fn click(point: Point) -> ignorable Bool {
   if not @doomed.is_empty() {
     sketching.erase(@doomed)
   } else if not point.is_in_cloud() {
     // A click outside the cloud ends a line, and mustn't use up a post as well.
-    if @anchor is none { game.listen_at(point) }
+    if @anchor is none { return game.listen_at(point) }
     @anchor = none
   } else if @tool_in_hand == :pencil {
     if @next_line is some(line) { sketching.draw(line) }
     @anchor = if @anchor == point { none } else { point }
   }
+
+  false
 }
 
 // The arrow keys move the cursor, and Enter or Space clicks.
-pub fn press_key(event: KeyEvent) {
-  if @is_pinching { return }
+fn press_key(event: KeyEvent) {
   match event.key {
     "ArrowLeft" => step(-1, 0)
     "ArrowRight" => step(1, 0)
@@ -176,8 +190,17 @@ fn step(across: Int, up: Int) {
   @position = Position.of(point)
 }
 
-pub fn leave() {
+// A drag keeps its cursor, even off the sky.
+pub fn put_cursor_away() {
   if @press is none { @position = none }
+}
+
+// For a button that goes once it's pressed. The keyboard goes on in the sky, with no cursor, so
+// that a second Enter places no post.
+pub fn return_to_sky() {
+  abandon()
+  put_cursor_away()
+  Window.focus("sky")
 }
 
 pub fn begin_pinch() {
@@ -188,13 +211,13 @@ pub fn begin_pinch() {
 
 pub fn end_pinch() { @is_pinching = false }
 
-// Abandons whatever was begun.
-pub fn lift() {
+// Drops any press that's under way, and any line that a click has begun.
+pub fn abandon() {
   @press = none
   @anchor = none
 }
 
 pub fn choose(chosen: Tool) {
-  lift()
+  abandon()
   @tool = chosen
 }

@@ -38,13 +38,13 @@ pub view Sky() {
         double_press.watch_buttons()
         fingers.watch()
       }
-      on.keydown={pen.press_key(event)}
-      on.pointerdown={pen.put_down(event)}
-      on.pointermove={pen.move(event)}
-      on.pointerup={pen.let_go(event)}
-      on.pointercancel={pen.lift()}
-      on.pointerleave={pen.leave()}
-      on.contextmenu.prevent={pen.lift()}
+      on.keydown={pen.handle(:key(event))}
+      on.pointerdown={pen.handle(:down(event))}
+      on.pointermove={pen.handle(:move(event))}
+      on.pointerup={pen.handle(:up(event))}
+      on.pointercancel={pen.abandon()}
+      on.pointerleave={pen.put_cursor_away()}
+      on.contextmenu.prevent={pen.abandon()}
     >
       <Grid/>
       if game.current.posts.is_empty() and not game.current.has_flashed { <Invitation/> }

@@ -9,10 +9,7 @@ pub view TakeBack() {
   </button>
 }
 
-// The keyboard goes on in the sky. The cursor is put away, so that a second Enter places no post.
 fn take_back() {
   game.take_back()
-  pen.lift()
-  pen.leave()
-  Window.focus("sky")
+  pen.return_to_sky()
 }
