@@ -1,6 +1,7 @@
 import test_tabs { BrowserTab, css, open_tab }
 import ./player {
-  click_at, drag_line, draw_first_spark, next_storm, open_phone, place_three_posts, play_stage,
+  Pointer, click_at, drag_line, draw_first_spark, next_storm, open_window, place_three_posts,
+  play_stage, select_all_arcs,
 }
 
 with test_tabs
@@ -29,7 +30,7 @@ fn gap_above_sky(tab: BrowserTab) -> F64 {
 }
 
 test "on a phone that's held sideways, a finger can scroll past the sky" {
-  tab = open_phone(740, 360)
+  tab = open_window("/?storm=spark-1", 740, 360, :finger)
   tab.scroll_by(css("h1"), 0.0, 220.0)
   top = tab.bounding_box(css("#sky")).y
   tab.finger_down(css("main"), 40.0, 400.0)
@@ -45,14 +46,14 @@ fn master(tab: BrowserTab, levels: [Str]) {
 }
 
 test "best scores don't push the page wider than a phone" {
-  tab = open_phone(360, 740)
+  tab = open_window("/?storm=spark-1", 360, 740, :finger)
   master(tab, ["spark", "squall", "tempest", "supercell"])
   expect tab.texts(css(".levels small")) == List.filled(4, "best 100")
   expect not tab.overflows_horizontally(css("html"))
 }
 
 test "on a small phone, the sky doesn't jump when the first post is placed" {
-  tab = open_phone(320, 640)
+  tab = open_window("/?storm=spark-1", 320, 640, :finger)
   top = gap_above_sky(tab)
   click_at(tab, 1, 4)
   expect gap_above_sky(tab) == top
@@ -66,7 +67,7 @@ const widths = [
 
 test "at any width, Help shares the title's row, and Chase is beside the levels" {
   set_time_limit(120s)
-  tab = if each(true, false) { open_phone(1280, 800) } else { open_tab("/") }
+  tab = open_window("/?storm=spark-1", 1280, 800, each(Pointer.all))
   for width in widths {
     tab.resize(width, 800)
     expect share_a_row(tab, "How to play", css("h1"))
@@ -84,7 +85,7 @@ fn share_a_row(tab: BrowserTab, one: Str, other: Str) -> Bool {
 // A finger on the sky draws, so there has to be somewhere else to scroll by.
 test "the whole sky fits in any window, with a finger's width to spare" {
   set_time_limit(120s)
-  tab = open_phone(360, 740)
+  tab = open_window("/?storm=spark-1", 360, 740, :finger)
   for width in widths {
     for height in [280, 360, 480, 601, 800] {
       tab.resize(width, height)
@@ -109,7 +110,7 @@ fn gaps_above_sky(tab: BrowserTab) -> List<F64> {
 
 test "at any width, no advice and no best score moves the sky or widens the page" {
   set_time_limit(180s)
-  tab = open_phone(1280, 800)
+  tab = open_window("/?storm=spark-1", 1280, 800, :finger)
   at_first = gaps_above_sky(tab)
   master(tab, ["squall", "tempest", "supercell"])
   click_at(tab, 1, 0)
@@ -118,7 +119,7 @@ test "at any width, no advice and no best score moves the sky or widens the page
   expect gaps_above_sky(tab) == at_first
   place_three_posts(tab)
   expect gaps_above_sky(tab) == at_first
-  for post in ["A", "B", "C"] { tab.click("All arcs of post {post}") }
+  select_all_arcs(tab, ["A", "B", "C"])
   expect gaps_above_sky(tab) == at_first
   drag_line(tab, 11, 11, 8, 8)
   expect gaps_above_sky(tab) == at_first
@@ -130,7 +131,7 @@ test "at any width, no advice and no best score moves the sky or widens the page
 
 test "at any width, the warning of a mirror line neither moves the sky nor widens the page" {
   set_time_limit(120s)
-  tab = open_phone(1280, 800, storm: "supercell-1")
+  tab = open_window("/?storm=supercell-1", 1280, 800, :finger)
   at_first = gaps_above_sky(tab)
   click_at(tab, 1, 5)
   click_at(tab, 19, 5)
@@ -139,8 +140,7 @@ test "at any width, the warning of a mirror line neither moves the sky nor widen
 
 test "at any width, nothing in a chase moves the sky or widens the page" {
   set_time_limit(180s)
-  tab = open_phone(1280, 800)
-  tab.visit("/?chase=1")
+  tab = open_window("/?chase=1", 1280, 800, :finger)
   at_first = gaps_above_sky(tab)
   click_at(tab, 1, 4)
   expect gaps_above_sky(tab) == at_first

@@ -1,5 +1,5 @@
 import test_tabs { BrowserTab, css, open_blank_tab, open_tab }
-import ./player { click_at, drag_line, draw_first_spark, draw_second_spark }
+import ./player { click_at, drag_line, draw_first_spark, draw_second_spark, flash_short_line }
 import ./storm
 
 with test_tabs
@@ -13,11 +13,6 @@ fn outcome(tab: BrowserTab) -> (Text, Bool, Text) {
     tab.is_visible(warning),
     tab.texts(css(".levels button:first-child small")).join(""),
   )
-}
-
-fn flash_for_29(tab: BrowserTab) {
-  drag_line(tab, 11, 11, 8, 8)
-  tab.click("See the flash")
 }
 
 fn flash_for_100(tab: BrowserTab) {
@@ -34,7 +29,7 @@ test "of two tabs that have a storm open, only the first to flash counts, even a
   earlier = open_tab("/?storm=spark-1")
   later = open_tab("/?storm=spark-1")
   (first, second) = if each(true, false) { (earlier, later) } else { (later, earlier) }
-  flash_for_29(first)
+  flash_short_line(first)
   expect outcome(first) == ("29", false, "best 29")
   flash_for_100(second)
   expect outcome(second) == ("100", true, "best 29")
@@ -48,7 +43,7 @@ test "of two tabs that have a storm open, only the first to flash counts, even a
 
 test "a storm that's given up unflashed still counts" {
   tab = open_tab("/?storm=spark-1")
-  flash_for_29(tab)
+  flash_short_line(tab)
   tab.visit("/?storm=spark-2")
   click_at(tab, 1, 4)
   tab.click("New storm")
@@ -61,7 +56,7 @@ test "a storm that's given up unflashed still counts" {
 
 test "a storm stays seen after its round is gone, and only in that browser" {
   tab = open_tab("/?storm=spark-1")
-  flash_for_29(tab)
+  flash_short_line(tab)
   tab.press_in("Another Spark", "enter")
   tab.visit("/?storm=spark-1")
   flash_for_100(tab)
@@ -83,7 +78,7 @@ test "seeing a storm doesn't use up the one with its number at another level" {
   tab = open_tab("/?storm=squall-1")
   flash_a_scribble(tab)
   tab.visit("/?storm=spark-1")
-  flash_for_29(tab)
+  flash_short_line(tab)
   expect outcome(tab) == ("29", false, "best 29")
 }
 
@@ -106,7 +101,7 @@ test "a best score and a flash from before storms were remembered stay, and the 
 test "a flash that couldn't be saved still scores, and leaves its storm unseen" {
   tab = open_tab("/?storm=spark-1")
   tab.set_storage_full(true)
-  flash_for_29(tab)
+  flash_short_line(tab)
   expect tab.texts(css(".points strong")) == ["29"] and not tab.is_visible(warning)
   tab.close()
 
@@ -117,7 +112,7 @@ test "a flash that couldn't be saved still scores, and leaves its storm unseen" 
 }
 
 test "a storm that's remembered doesn't count, even once the browser's storage is full" {
-  flash_for_29(open_tab("/?storm=spark-1"))
+  flash_short_line(open_tab("/?storm=spark-1"))
   tab = open_tab("/?storm=spark-1")
   tab.set_storage_full(true)
   flash_for_100(tab)
@@ -129,7 +124,7 @@ test "a tab that has failed to save doesn't wipe out what other tabs have flashe
   tab.set_storage_full(true)
   flash_a_scribble(tab)
   tab.set_storage_full(false)
-  flash_for_29(open_tab("/?storm=spark-1"))
+  flash_short_line(open_tab("/?storm=spark-1"))
 
   tab.press_in("Another Squall", "enter")
   flash_a_scribble(tab)
@@ -205,7 +200,7 @@ test "a browser has room to remember all 39,996 storms" {
   tab = open_blank_tab()
   tab.store(:local, "seen", json.encode(all[1..].list()))
   tab.visit("/")
-  flash_for_29(tab)
+  flash_short_line(tab)
   expect tab.address() == "/?storm=spark-1" and outcome(tab) == ("29", false, "best 29")
   expect json.decode<Set<Storm>>(tab.stored(:local, "seen") else "").size == 39_996
 }

@@ -1,13 +1,12 @@
 import test_tabs { BrowserTab, css, open_blank_tab, open_tab, role }
 import ./player {
-  click_at, drag_line, flash_short_line, glows_at, next_storm, play_stage, point_to, sketch,
-  standing,
+  click_at, flash_short_line, glows_at, next_storm, play_stage, point_to, post_places,
+  select_all_arcs, sketch, standing,
 }
 
 with test_tabs
 
 const glowing = css(".unanimous")
-const masts = css("#posts .mast")
 const held_back = "There's no post to spare. One is held back for each storm still to come."
 
 fn expect_just_the_kinks(tab: BrowserTab) {
@@ -29,7 +28,7 @@ test "points glow from a chase's first post, and it's kept apart from the single
   expect_just_the_kinks(tab)
 
   tab.visit("/?storm=spark-1")
-  expect tab.count(masts) == 0 and standing(tab) == ""
+  expect post_places(tab).is_empty() and standing(tab) == ""
   click_at(tab, 1, 4)
   tab.click("All arcs of post A")
   expect tab.count(glowing) == 0
@@ -44,20 +43,20 @@ test "two posts make a mirror line in a chase, and a post that's held back is re
   point_to(tab, 19, 5)
   expect tab.count(mirror) == 1 and tab.count(note) == 0
   click_at(tab, 19, 5)
-  for post in ["A", "B"] { tab.click("All arcs of post {post}") }
+  select_all_arcs(tab, ["A", "B"])
   expect tab.count(mirror) == 1 and tab.count(note) == 1 and tab.count(glowing) == 9
   click_at(tab, 12, 13)
   tab.click("All arcs of post C")
   expect tab.count(mirror) == 0 and tab.count(note) == 0 and tab.count(glowing) == 5
 
-  flash_short_line(tab, 1)
+  flash_short_line(tab)
   next_storm(tab)
   click_at(tab, 1, 4)
   tab.click("All arcs of post A")
   point_to(tab, 19, 2)
   expect tab.count(glowing) == 24 and tab.count(mirror) == 0 and not tab.is_visible(held_back)
   click_at(tab, 19, 2)
-  expect tab.count(masts) == 1 and tab.is_visible(held_back)
+  expect post_places(tab).size == 1 and tab.is_visible(held_back)
   expect standing(tab) == "Storm 2 of 4, Squall, 2 posts left, Total 29"
 }
 
@@ -68,18 +67,19 @@ test "the last storm says when the chase's posts have run out" {
   for stage in 1..=3 { play_stage(tab, stage) }
   click_at(tab, 1, 4)
   click_at(tab, 19, 2)
-  expect tab.count(masts) == 1 and tab.is_visible("The chase has no posts left.")
+  expect post_places(tab).size == 1 and tab.is_visible("The chase has no posts left.")
   expect standing(tab) == "Storm 4 of 4, Supercell, 0 posts left, Total 55"
 }
 
 test "posts after a flash are free, up to the level's number" {
   tab = open_tab("/?chase=1")
   click_at(tab, 1, 4)
-  flash_short_line(tab, 1)
+  flash_short_line(tab)
   for (x, y) in [(19, 2), (12, 13), (0, 0)] { click_at(tab, x, y) }
   expect tab.is_visible("A Spark takes at most 3 posts.")
   for _ in 0..2 {
-    expect tab.count(masts) == 3 and standing(tab) == "Storm 1 of 4, Spark, 5 posts left, Total 29"
+    expect post_places(tab).size == 3
+      and standing(tab) == "Storm 1 of 4, Spark, 5 posts left, Total 29"
     expect tab.texts(css(".next button")) == ["Next storm"]
     tab.reload()
   }
@@ -90,7 +90,7 @@ test "posts after a flash are free, up to the level's number" {
 
 test "the next storm starts clean at the same address, where a friend starts from the beginning" {
   tab = open_tab("/?chase=1")
-  flash_short_line(tab, 1)
+  flash_short_line(tab)
   for key in ["left", "left", "left", "left", "left"] { tab.press_in(css("#sky"), key) }
   tab.press("e")
   next_storm(tab)
@@ -121,7 +121,7 @@ test "a chase plays on when it can't be saved, and is all saved once there's roo
   tab.visit("/?chase=1")
   tab.set_storage_full(true)
   click_at(tab, 1, 4)
-  flash_short_line(tab, 1)
+  flash_short_line(tab)
   tab.hide()
   tab.show()
   expect standing(tab) == "Storm 1 of 4, Spark, 5 posts left, Total 29"

@@ -49,7 +49,7 @@ test "a double tap on Leave it spends none of the new chase's posts" {
 test "a double click on Next storm leaves the next storm's sky alone" {
   tab = open_window("/?chase=1", 1366, 650, :mouse)
   click_at(tab, 1, 4)
-  flash_short_line(tab, 1)
+  flash_short_line(tab)
   wait(1s)
   double_press(tab, spot_on(tab, "Next storm", down: 0.15), :mouse)
   expect post_places(tab).is_empty() and tab.count(css(".anchor")) == 0

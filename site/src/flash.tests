@@ -1,5 +1,8 @@
 import test_tabs { css, open_tab, role }
-import ./player { click_at, drag_line, draw_first_spark, place_three_posts, sketch }
+import ./player {
+  click_at, drag_line, draw_first_spark, flash_short_line, place_three_posts, select_all_arcs,
+  sketch,
+}
 
 with test_tabs
 
@@ -11,7 +14,7 @@ test "a whole round is coached from the first post to a perfect score" {
   expect tab.texts(coach) == ["Hear the same strike from another side."]
   place_three_posts(tab)
   expect tab.texts(coach) == ["Select the claps."]
-  for post in ["A", "B", "C"] { tab.click("All arcs of post {post}") }
+  select_all_arcs(tab, ["A", "B", "C"])
   expect tab.texts(coach) == ["Sketch where the arcs agree."] and tab.is_disabled("See the flash")
   drag_line(tab, 11, 11, 8, 8)
   expect tab.texts(coach) == ["Listen to your own thunder."]
@@ -26,8 +29,7 @@ test "a whole round is coached from the first post to a perfect score" {
 
 test "one right stretch is all on target, and finds part of the bolt" {
   tab = open_tab("/?storm=spark-1")
-  drag_line(tab, 11, 11, 8, 8)
-  tab.click("See the flash")
+  flash_short_line(tab)
 
   // It's 424 m of a bolt of 1,675 m, and the next 150 m earns just under half: 29.4% in all.
   expect tab.texts(css(".sum")) == ["29% of the bolt found × 100% of your sketch on target"]

@@ -37,7 +37,7 @@ test "Back from another storm's link finds the round as it was left" {
   tab.visit(each("/?storm=squall-2", "/"))
   tab.back()
   expect tab.address() == "/?storm=spark-1"
-  expect sketch(tab) == "M240 410L280 490" and tab.texts(css("#posts .mast")) == ["A"]
+  expect sketch(tab) == "M240 410L280 490" and post_places(tab) == [(1, 0)]
 }
 
 test "the page opens even if what was saved is damaged" {
@@ -103,7 +103,7 @@ test "a round that has never been saved plays on too" {
   tab.hide()
   tab.show()
   click_at(tab, 1, 4)
-  expect sketch(tab) == "M240 410L280 490" and tab.texts(css("#posts .mast")) == ["A"]
+  expect sketch(tab) == "M240 410L280 490" and post_places(tab) == [(1, 4)]
 }
 
 test "a muted page stays muted" {
@@ -119,7 +119,7 @@ const addresses: List<Text> = ["/?storm=spark-1", "/?storm=spark-2", "/?storm=sq
 
 // All that the player has made of the round that's showing.
 fn work_shown(tab: BrowserTab) -> (Int, Text, List<Text>) {
-  (tab.count(css("#posts .mast")), sketch(tab), tab.texts(css(".points strong")))
+  (post_places(tab).size, sketch(tab), tab.texts(css(".points strong")))
 }
 
 test "wherever a tab goes, each storm's round lasts until the player gives it up" {

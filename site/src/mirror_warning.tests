@@ -1,5 +1,5 @@
 import test_tabs { BrowserTab, css, open_tab }
-import ./player { click_at, drag_line, number, point_to }
+import ./player { Place, click_at, drag_line, number, point_to, post_places, select_all_arcs }
 
 with test_tabs
 
@@ -12,11 +12,12 @@ fn warnings(tab: BrowserTab) -> (Bool, Bool) {
 
 // How high the drawn line is at each side of the cloud, in cells. It has to reach them both.
 fn heights(tab: BrowserTab) -> List<Text> {
-  (x1, y1) = (number(tab, ".mirror-line", "x1"), number(tab, ".mirror-line", "y1"))
-  (x2, y2) = (number(tab, ".mirror-line", "x2"), number(tab, ".mirror-line", "y2"))
-  [200.0, 680.0].map(x => {
-    expect min(x1, x2) <= x <= max(x1, x2)
-    ((610.0 - y1 - (y2 - y1) * (x - x1) / (x2 - x1)) / 40.0).to_fixed(2)
+  line = ".mirror-line"
+  from = Place.from_picture(number(tab, line, "x1"), number(tab, line, "y1"))
+  to = Place.from_picture(number(tab, line, "x2"), number(tab, line, "y2"))
+  [4.0, 16.0].map(x => {
+    expect min(from.x, to.x) <= x <= max(from.x, to.x)
+    (from.y + (to.y - from.y) * (x - from.x) / (to.x - from.x)).to_fixed(2)
   })
 }
 
@@ -33,7 +34,7 @@ test "posts in line are accepted, with a warning that lasts until the flash" {
   point_to(tab, 19, 9)
   expect warnings(tab) == (true, true) and heights(tab) == ["5.00", "5.00"]
   expect tab.texts(css(".coach strong")) == ["Select the claps."]
-  for post in ["A", "B"] { tab.click("All arcs of post {post}") }
+  select_all_arcs(tab, ["A", "B"])
   expect tab.count(css(".unanimous")) == 27
 
   tab.reload()
@@ -96,7 +97,7 @@ test "after the flash, a post that's placed just to listen brings no warning" {
   point_to(tab, 19, 5)
   expect warnings(tab) == (false, false)
   click_at(tab, 19, 5)
-  expect warnings(tab) == (false, false) and tab.count(css("#posts .mast")) == 2
+  expect warnings(tab) == (false, false) and post_places(tab).size == 2
 }
 
 test "the coach warns against lining up just when one post is left" {

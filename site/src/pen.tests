@@ -14,7 +14,7 @@ test "a drag draws one line, which stops at the edge of the cloud" {
   tab = open_tab("/")
   drag_line(tab, 15, 5, 20, 7)
   expect sketch(tab) == "M640 410L680 330"
-  expect tab.count(css(".anchor")) == 0 and tab.count(css("#posts .mast")) == 0
+  expect tab.count(css(".anchor")) == 0 and post_places(tab).is_empty()
 }
 
 test "clicks draw from point to point, until the same point is clicked again" {
@@ -50,7 +50,7 @@ fn marks_after_clicks(most: Int) -> List<(Text, Int, Int)> {
   for _ in 0..25 {
     (x, y) = (F64(places.between(40, 840)), F64(places.between(50, 610)))
     shaky_click(tab, x, y, F64(slips.between(-most, most)), F64(slips.between(-most, most)))
-    marks.push((sketch(tab), tab.count(css(".anchor")), tab.count(css("#posts .mast"))))
+    marks.push((sketch(tab), tab.count(css(".anchor")), post_places(tab).size))
   }
 
   tab.close()
@@ -67,7 +67,7 @@ test "a click outside the cloud, or Escape, ends a line without using up a post"
   click_at(tab, 5, 5)
   if each(true, false) { click_at(tab, 1, 5) } else { tab.press("escape") }
   click_at(tab, 9, 9)
-  expect sketch(tab) == "" and tab.count(css("#posts .mast")) == 0
+  expect sketch(tab) == "" and post_places(tab).is_empty()
 }
 
 test "a right click ends a line, and neither draws nor places a post" {
@@ -94,7 +94,7 @@ test "a click on a post's letter plays that post, and doesn't place another" {
   tab.point_at(sky, 80.0, 580.0)
   tab.pointer_down()
   tab.pointer_up()
-  expect tab.count(css("#posts .mast")) == 1 and tab.count(css(".ring")) == 1
+  expect post_places(tab).size == 1 and tab.count(css(".ring")) == 1
 }
 
 test "a click at any edge of a post's sign or balloon doesn't place another post" {
@@ -107,7 +107,7 @@ test "a click at any edge of a post's sign or balloon doesn't place another post
     x = (sign.x + sign.width * across - picture.x) * scale
     y = (sign.y + sign.height * down - picture.y) * scale
     shaky_click(tab, x, y, 0.0, 0.0)
-    expect tab.count(css("#posts .mast")) == 1
+    expect post_places(tab).size == 1
   }
 }
 
@@ -119,7 +119,7 @@ test "a drag that starts outside the cloud, or is given up, does nothing" {
   point_to(tab, 8, 9)
   tab.press("escape")
   tab.pointer_up()
-  expect sketch(tab) == "" and tab.count(css("#posts .mast")) == 0
+  expect sketch(tab) == "" and post_places(tab).is_empty()
 }
 
 // Presses at the first spot, moves through the others, and lets go.
@@ -212,7 +212,7 @@ test "an interrupted touch draws nothing, and nor does one that a second finger 
   tab.finger_move(sky, 280.0, 490.0)
   tab.finger_up(finger: 2)
   tab.finger_up()
-  expect sketch(tab) == "" and tab.count(css("#posts .mast")) == 0
+  expect sketch(tab) == "" and post_places(tab).is_empty()
 }
 
 test "the eraser takes out all that one stroke crosses, and one Undo brings it back" {
@@ -337,7 +337,7 @@ test "the keyboard can place a post, draw, erase and see the flash" {
   tab = open_tab("/")
   tab.focus(sky)
   press_all(tab, "enter left left left enter")
-  expect tab.attribute(css("#posts .mast"), "transform") == "translate(40 450)"
+  expect post_places(tab) == [(0, 4)]
 
   // The third step to the right skips the column that's too near the cloud.
   press_all(tab, "up right right right")

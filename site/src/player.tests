@@ -1,18 +1,37 @@
 // What page tests do to the page, in the grid's own terms.
 import test_tabs { BrowserTab, css, open_blank_tab, wait }
-import ./frame
 import ./grid
 
-pub fn open_phone(width: Int, height: Int, storm: Str = "spark-1") -> BrowserTab {
+pub type Pointer = mouse | finger
+
+pub fn open_window(address: Str, width: Int, height: Int, pointer: Pointer) -> BrowserTab {
   tab = open_blank_tab()
-  tab.add_touch_screen()
+  if pointer == :finger { tab.add_touch_screen() }
   tab.resize(width, height)
-  tab.visit("/?storm={storm}")
+  tab.visit(address)
   tab
 }
 
+// A place in the sky, in cells across and up. It needn't be a grid point.
+pub data Place { x: F64, y: F64 }
+
+pub fn Place.new(x: Int, y: Int) -> Place { Place { x: F64(x), y: F64(y) } }
+
+// This is the tests' own arithmetic for the sky's picture. It's kept apart from frame.stet's, so
+// that it checks that.
+const picture = (880.0, 660.0)
+const origin = (40.0, 610.0)
+const cell = 40.0
+
+pub fn Place.in_picture(self) -> (F64, F64) { (origin.0 + cell * @x, origin.1 - cell * @y) }
+
+pub fn Place.from_picture(x: F64, y: F64) -> Place {
+  Place { x: (x - origin.0) / cell, y: (origin.1 - y) / cell }
+}
+
 pub fn point_to(tab: BrowserTab, x: Int, y: Int) {
-  tab.point_at(css("#sky"), 40.0 + 40.0 * F64(x), 610.0 - 40.0 * F64(y))
+  (across, down) = Place(x, y).in_picture()
+  tab.point_at(css("#sky"), across, down)
 }
 
 pub fn click_at(tab: BrowserTab, x: Int, y: Int) {
@@ -30,8 +49,13 @@ pub fn place_three_posts(tab: BrowserTab) {
   click_at(tab, 14, 13)
 }
 
+pub fn select_all_arcs(tab: BrowserTab, letters: [Str]) {
+  for letter in letters { tab.click("All arcs of post {letter}") }
+}
+
 pub fn glows_at(tab: BrowserTab, x: Int, y: Int) -> Bool {
-  tab.count(css(".unanimous[cx='{40 + 40 * x}'][cy='{610 - 40 * y}']")) == 1
+  (across, down) = Place(x, y).in_picture()
+  tab.count(css(".unanimous[cx='{across}'][cy='{down}']")) == 1
 }
 
 // Reads a number from an attribute of the one element that matches.
@@ -46,7 +70,7 @@ pub fn drag_line(tab: BrowserTab, x1: Int, y1: Int, x2: Int, y2: Int) {
   tab.pointer_up()
 }
 
-// The sketch's SVG path, in which a grid point is at 40 + 40x across and 610 - 40y down.
+// The sketch's SVG path, whose numbers are those of `Place.in_picture`.
 pub fn sketch(tab: BrowserTab) -> Text { tab.attribute(css(".sketch"), "d") else "" }
 
 // Draws the bolt of the storm "spark-1".
@@ -73,7 +97,8 @@ pub fn standing(tab: BrowserTab) -> Text {
 // One stretch of each bolt of chase 1. They score 29, 16, 10 and 15.
 const short_lines = [(11, 11, 8, 8), (8, 11, 7, 8), (10, 11, 12, 10), (7, 11, 10, 9)]
 
-pub fn flash_short_line(tab: BrowserTab, stage: Int) {
+// The first stage is spark-1, so this suits that single storm too.
+pub fn flash_short_line(tab: BrowserTab, stage: Int = 1) {
   (x1, y1, x2, y2) = short_lines[stage - 1]
   drag_line(tab, x1, y1, x2, y2)
   tab.click("See the flash")
@@ -95,16 +120,6 @@ pub fn play_stage(tab: BrowserTab, stage: Int) {
 // A place in the window, in pixels. It stays put when the page moves under it.
 pub data Spot { x: F64, y: F64 }
 
-pub type Pointer = mouse | finger
-
-pub fn open_window(address: Str, width: Int, height: Int, pointer: Pointer) -> BrowserTab {
-  tab = open_blank_tab()
-  if pointer == :finger { tab.add_touch_screen() }
-  tab.resize(width, height)
-  tab.visit(address)
-  tab
-}
-
 // `across` and `down` are fractions of the target's size.
 pub fn spot_on(tab: BrowserTab, target: Str, across: F64 = 0.5, down: F64 = 0.5) -> Spot {
   box = tab.bounding_box(target)
@@ -113,7 +128,8 @@ pub fn spot_on(tab: BrowserTab, target: Str, across: F64 = 0.5, down: F64 = 0.5)
 
 // Where a grid point is now.
 pub fn spot_at(tab: BrowserTab, x: Int, y: Int) -> Spot {
-  spot_on(tab, css("#sky"), (40.0 + 40.0 * F64(x)) / 880.0, (610.0 - 40.0 * F64(y)) / 660.0)
+  (across, down) = Place(x, y).in_picture()
+  spot_on(tab, css("#sky"), across / picture.0, down / picture.1)
 }
 
 // Clicks or taps whatever is at that spot.
@@ -133,12 +149,18 @@ pub fn press(tab: BrowserTab, spot: Spot, pointer: Pointer) {
   }
 }
 
-// The grid points that the posts stand on, from A onward.
+// The grid points that the posts stand on. Their letters have to run from A onward.
 pub fn post_places(tab: BrowserTab) -> List<(Int, Int)> {
-  List.filled_by(tab.count(css("#posts .mast")), i => {
-    shift = tab.attribute(css("#posts .mast.post-{i}"), "transform")
-    point = grid.all_points.first_where(point => frame.move_to(point) == shift)
-      else panic("a post is off the grid")
+  masts = "#posts .mast"
+  letters = tab.texts(css(masts))
+  List.filled_by(letters.size, i => {
+    expect letters[i] == ["A", "B", "C"][i]
+    shift = tab.attribute(css("{masts}.post-{i}"), "transform")
+    point = grid.all_points.first_where(point => {
+      (across, down) = Place(point.x, point.y).in_picture()
+      shift == "translate({across} {down})"
+    }) else panic("a post is off the grid")
+
     (Int(point.x), Int(point.y))
   })
 }

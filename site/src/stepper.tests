@@ -1,5 +1,5 @@
 import test_tabs { BrowserTab, css, open_tab }
-import ./player { click_at, drag_line, open_phone, pause, place_three_posts, point_to }
+import ./player { click_at, drag_line, open_window, pause, place_three_posts, point_to }
 
 with test_tabs
 
@@ -19,7 +19,7 @@ fn open_with_one_post() -> BrowserTab {
 }
 
 test "on a small phone, a finger steps to one of two close claps and selects it alone" {
-  tab = open_phone(320, 640, storm: "tempest-412")
+  tab = open_window("/?storm=tempest-412", 320, 640, :finger)
   click_at(tab, 19, 2)
   expect tab.is_disabled(arc) and marked(tab).is_empty()
   for _ in 0..4 { tab.tap(later) }
@@ -120,7 +120,7 @@ test "the current clap's mark is under its pin, and stays clear of the pointer's
 
 test "on a touch screen of any width, each control is 44 px each way, and all of it fits" {
   set_time_limit(120s)
-  tab = open_phone(1280, 800, storm: "tempest-412")
+  tab = open_window("/?storm=tempest-412", 1280, 800, :finger)
   place_three_posts(tab)
   drag_line(tab, 5, 5, 6, 3)
   for post in ["A", "B", "C"] { tab.tap("Earlier clap at post {post}") }

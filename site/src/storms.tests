@@ -3,7 +3,7 @@ import ./figure { Figure }
 import ./frame
 import ./player {
   click_at, drag_line, draw_first_spark, draw_second_spark, flash_short_line, next_storm,
-  place_three_posts, sketch, standing,
+  place_three_posts, post_places, sketch, standing,
 }
 import ./storm { Storm }
 
@@ -58,7 +58,7 @@ test "a link opens the same bolt in the browser, at every level" {
 test "a Supercell allows only two posts" {
   tab = open_tab("/?storm=supercell-7")
   place_three_posts(tab)
-  expect tab.texts(css("#posts .mast")) == ["A", "B"]
+  expect post_places(tab) == [(1, 0), (19, 0)]
 }
 
 test "leaving a storm that's under way asks first, and then leaves nothing of it behind" {
@@ -73,7 +73,7 @@ test "leaving a storm that's under way asks first, and then leaves nothing of it
   tab.click("New storm")
   tab.click("Leave it")
   expect tab.address() != "/?storm=spark-1" and sketch(tab) == "" and tab.is_disabled("Undo")
-  expect tab.count(css("#posts .mast, .trace-card, .ring, .anchor")) == 0
+  expect post_places(tab).is_empty() and tab.count(css(".trace-card, .ring, .anchor")) == 0
 }
 
 test "the question says what would be lost, of a storm or of a chase" {
@@ -112,8 +112,7 @@ test "the next level is offered for a score of 90, and not for 84" {
 
 test "a level's best score is kept, and a worse one doesn't replace it" {
   tab = open_tab("/?storm=spark-1")
-  drag_line(tab, 11, 11, 8, 8)
-  tab.click("See the flash")
+  flash_short_line(tab)
   expect tab.texts(levels) == ["Spark best 29", "Squall", "Tempest", "Supercell"]
   expect tab.texts(css(".next button")) == ["Another Spark"]
 
@@ -144,7 +143,7 @@ const fresh_chase = "Storm 1 of 4, Spark, 6 posts left, Total 0"
 test "leaving a chase between storms asks first, and then it starts afresh" {
   tab = open_tab("/?chase=1")
   click_at(tab, 1, 4)
-  flash_short_line(tab, 1)
+  flash_short_line(tab)
   next_storm(tab)
   tab.click("New storm")
   expect tab.is_visible("Leave this chase?")
@@ -164,7 +163,7 @@ test "each way out of a chase asks from its first post or line, and also just af
   match each(1..=3) {
     1 => click_at(tab, 1, 4)
     2 => drag_line(tab, 5, 5, 6, 3)
-    else => flash_short_line(tab, 1)
+    else => flash_short_line(tab)
   }
 
   for button in ["New storm", css(".levels button:first-child"), "Supercell", chase_button] {
@@ -193,7 +192,7 @@ test "Chase asks before giving up a single round, and its link is to the chase" 
   tab.click("Copy a link to this chase")
   expect tab.address().starts_with("/?chase=") and (tab.copied() else "").ends_with(tab.address())
   tab.visit("/?storm=spark-1")
-  expect tab.count(css("#posts .mast")) == 0
+  expect post_places(tab).is_empty()
 }
 
 test "giving up a chase leaves the single round of its storm alone, and the other way around" {
@@ -203,5 +202,5 @@ test "giving up a chase leaves the single round of its storm alone, and the othe
   tab.visit(given_up)
   tab.click("New storm")
   tab.visit(kept)
-  expect tab.count(css("#posts .mast")) == 1
+  expect post_places(tab).size == 1
 }

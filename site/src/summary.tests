@@ -1,6 +1,8 @@
 import test_tabs { BrowserTab, css, open_tab }
 import ./figure { Figure }
-import ./player { click_at, drag_line, flash_short_line, next_storm, play_stage, standing }
+import ./player {
+  click_at, drag_line, flash_short_line, next_storm, play_stage, post_places, standing,
+}
 import ./storm { Level, Storm }
 
 with test_tabs
@@ -34,7 +36,7 @@ test "the fourth flash sums the chase up and sets the bests, which a free post d
   }
 
   expect standing(tab) == "Storm 4 of 4, Supercell, 2 posts left, Total 70"
-  expect tab.count(css("#posts .mast")) == 2 and tab.count(css(".chase-summary svg")) == 4
+  expect post_places(tab).size == 2 and tab.count(css(".chase-summary svg")) == 4
   expect tab.attribute(css("li:nth-child(2) .drawn"), "d") == "M320 290L360 170"
   for i, level in Level.all {
     bolt = Figure.of(Storm { level, number: 1 }.bolt().stretches)
@@ -49,7 +51,7 @@ test "the fourth flash sums the chase up and sets the bests, which a free post d
 
 test "a chase doesn't count if one of its bolts had been seen" {
   set_time_limit(120s)
-  flash_short_line(open_tab("/?storm=squall-1"), 2)
+  flash_short_line(open_tab("/?storm=squall-1"), stage: 2)
   tab = open_tab("/?chase=1")
   for stage in 1..=4 { play_stage(tab, stage) }
   for _ in 0..2 {

@@ -1,6 +1,7 @@
 import test_tabs { BrowserTab, css, open_blank_tab, open_tab, role, wait }
 import ./player {
-  click_at, drag_line, glows_at, open_phone, pause, place_three_posts, point_to, sketch,
+  click_at, drag_line, flash_short_line, glows_at, open_window, pause, place_three_posts, point_to,
+  post_places, select_all_arcs, sketch,
 }
 
 with test_tabs
@@ -8,18 +9,8 @@ with test_tabs
 const glowing = css(".unanimous")
 const advice = css(".coach [role=status]")
 
-fn posts(tab: BrowserTab) -> Text { tab.texts(css("#posts .mast")).join("") }
-
 // The letters of the cards that have the button.
 fn offered_at(tab: BrowserTab) -> List<Text> { tab.texts(css(".trace-card:has(.take-back) h2")) }
-
-fn stands_at(tab: BrowserTab, index: Int, x: Int, y: Int) -> Bool {
-  tab.attribute(css(".mast.post-{index}"), "transform") == "translate({40 + 40 * x} {610 - 40 * y})"
-}
-
-fn select_all_arcs(tab: BrowserTab, letters: [Str]) {
-  for letter in letters { tab.click("All arcs of post {letter}") }
-}
 
 fn open_with_two_posts() -> BrowserTab {
   tab = open_tab("/?storm=spark-1")
@@ -38,7 +29,9 @@ test "the newest post is taken back and placed elsewhere, and the rest of the ro
   expect tab.count(glowing) == 5 and offered_at(tab) == ["Post C"]
 
   tab.click("Take back")
-  expect posts(tab) == "AB" and tab.count(css(".trace-card")) == 2 and sketch(tab) == drawn
+  expect post_places(tab) == [(1, 4), (19, 2)]
+    and tab.count(css(".trace-card")) == 2
+    and sketch(tab) == drawn
   expect tab.count(css(".arc")) == kept_arcs and tab.count(glowing) == 0
   expect tab.has_text(advice, "Place the last post")
 
@@ -50,8 +43,7 @@ test "the newest post is taken back and placed elsewhere, and the rest of the ro
 
   click_at(tab, 0, 0)
   tab.click("Undo")
-  expect sketch(tab) == "" and posts(tab) == "ABC"
-  expect stands_at(tab, 0, 1, 4) and stands_at(tab, 1, 19, 2) and stands_at(tab, 2, 10, 14)
+  expect sketch(tab) == "" and post_places(tab) == [(1, 4), (19, 2), (10, 14)]
 }
 
 test "Redo outlasts a take-back, and a line that was begun doesn't swallow the next post" {
@@ -63,7 +55,7 @@ test "Redo outlasts a take-back, and a line that was begun doesn't swallow the n
   pause()
   click_at(tab, 19, 3)
   tab.click("Redo")
-  expect posts(tab) == "AB" and sketch(tab) == "M240 410L280 490"
+  expect post_places(tab) == [(1, 4), (19, 3)] and sketch(tab) == "M240 410L280 490"
 }
 
 test "a mirror line goes with the post that made it" {
@@ -87,12 +79,12 @@ test "a take-back stays used through a reload, a link and Back, and another stor
   tab = open_with_two_posts()
   tab.click("Take back")
   tab.reload()
-  expect posts(tab) == "A" and stands_at(tab, 0, 1, 4) and offered_at(tab).is_empty()
+  expect post_places(tab) == [(1, 4)] and offered_at(tab).is_empty()
   tab.visit("/?storm=spark-2")
   click_at(tab, 19, 2)
   expect offered_at(tab) == ["Post A"]
   tab.back()
-  expect posts(tab) == "A" and stands_at(tab, 0, 1, 4) and offered_at(tab).is_empty()
+  expect post_places(tab) == [(1, 4)] and offered_at(tab).is_empty()
 }
 
 test "a round that was saved before there were take-backs has its one" {
@@ -105,7 +97,7 @@ test "a round that was saved before there were take-backs has its one" {
   tab.visit("/?storm=spark-1")
   expect offered_at(tab) == ["Post A"]
   tab.click("Take back")
-  expect posts(tab) == ""
+  expect post_places(tab).is_empty()
 }
 
 test "a post that's put back in the same place has no arcs and no current clap" {
@@ -134,7 +126,7 @@ test "the time that was pointed at on a card goes with it" {
   expect tab.count(css(".probe")) == 1
   tab.press_in("Take back", "enter")
   for key in ["up", "up", "enter"] { tab.press(key) }
-  expect posts(tab) == "AB" and tab.count(css(".probe")) == 0
+  expect post_places(tab) == [(1, 4), (1, 5)] and tab.count(css(".probe")) == 0
 }
 
 test "a round with a take-back scores and counts as usual, and there's none after a flash" {
@@ -142,8 +134,7 @@ test "a round with a take-back scores and counts as usual, and there's none afte
   click_at(tab, 1, 4)
   tab.click("Take back")
   click_at(tab, 19, 2)
-  drag_line(tab, 11, 11, 8, 8)
-  tab.click("See the flash")
+  flash_short_line(tab)
   expect tab.texts(css(".points strong")) == ["29"]
   expect tab.texts(css(".levels small")) == ["best 29"]
 
@@ -154,17 +145,17 @@ test "a round with a take-back scores and counts as usual, and there's none afte
   tab.click("See the flash")
   expect tab.texts(css(".points strong")) == ["39"] and offered_at(tab).is_empty()
   click_at(tab, 19, 2)
-  expect posts(tab) == "AB" and offered_at(tab).is_empty()
+  expect post_places(tab) == [(1, 4), (19, 2)] and offered_at(tab).is_empty()
 }
 
 test "by keyboard, a second Enter places nothing, and the emptied round is left unasked" {
   tab = open_tab("/?storm=spark-1")
   for key in ["up", "enter"] { tab.press_in(css("#sky"), key) }
-  expect stands_at(tab, 0, 1, 4)
+  expect post_places(tab) == [(1, 4)]
   while not tab.is_focused("Take back") { tab.press("tab") }
   tab.press("enter")
   tab.press("enter")
-  expect posts(tab) == "" and tab.is_focused(css("#sky"))
+  expect post_places(tab).is_empty() and tab.is_focused(css("#sky"))
   expect tab.has_text(advice, "Place a listening post")
 
   tab.press_in("New storm", "enter")
@@ -174,7 +165,7 @@ test "by keyboard, a second Enter places nothing, and the emptied round is left 
 }
 
 test "on a phone that's held sideways, a double tap doesn't place the post again" {
-  tab = open_phone(568, 320)
+  tab = open_window("/?storm=spark-1", 568, 320, :finger)
   click_at(tab, 1, 4)
   tab.scroll_by(css(".trace-card"), 0.0, 900.0)
   button = tab.bounding_box("Take back")
@@ -184,10 +175,10 @@ test "on a phone that's held sideways, a double tap doesn't place the post again
   // The sky has scrolled under the finger. A later tap there is meant.
   sky = tab.bounding_box(css("#sky"))
   scale = 880.0 / sky.width
-  for placed in ["", "A"] {
+  for placed in [0, 1] {
     tab.finger_down(css("#sky"), (button.x + 8.0 - sky.x) * scale, (button.y + 8.0 - sky.y) * scale)
     tab.finger_up()
-    expect posts(tab) == placed
+    expect post_places(tab).size == placed
     wait(1s)
   }
 }
@@ -195,12 +186,12 @@ test "on a phone that's held sideways, a double tap doesn't place the post again
 test "a chase has no take-back" {
   tab = open_tab("/?chase=1")
   click_at(tab, 1, 4)
-  expect posts(tab) == "A" and offered_at(tab).is_empty()
+  expect post_places(tab) == [(1, 4)] and offered_at(tab).is_empty()
 }
 
 test "on a touch screen of any width, the button is 44 px each way, and clear of the stepper" {
   set_time_limit(120s)
-  tab = open_phone(1280, 800, storm: "tempest-412")
+  tab = open_window("/?storm=tempest-412", 1280, 800, :finger)
   place_three_posts(tab)
   drag_line(tab, 5, 5, 6, 3)
   for (width, height) in [(320, 568), (390, 844), (412, 900), (568, 320), (800, 600), (1280, 800)] {

@@ -1,7 +1,8 @@
 import test_tabs { css, open_tab }
 import ./figure { Figure }
 import ./player {
-  click_at, drag_line, draw_first_spark, number, pause, place_three_posts, point_to,
+  click_at, drag_line, draw_first_spark, glows_at, number, pause, place_three_posts, point_to,
+  select_all_arcs,
 }
 import ./shapes { at }
 import ./storm { Storm }
@@ -85,9 +86,7 @@ test "the kinks light up once every post's arcs are drawn" {
   expect tab.count(css(".crossing")) >= 5 and tab.count(css(".unanimous")) == 0
   tab.click("All arcs of post C")
   expect tab.count(css(".unanimous")) == 5
-  for (x, y) in [(480, 170), (360, 290), (400, 490), (360, 610), (280, 610)] {
-    expect tab.count(css(".unanimous[cx='{x}'][cy='{y}']")) == 1
-  }
+  expect [(11, 11), (8, 8), (9, 3), (8, 0), (6, 0)].all(((x, y)) => glows_at(tab, x, y))
 
   tab.click("All arcs of post A")
   expect tab.count(css(".post-0 .arc")) == 0 and tab.count(css(".unanimous")) == 0
@@ -97,11 +96,10 @@ test "a Supercell's kinks light up with the arcs of just its two posts" {
   tab = open_tab("/?storm=supercell-1")
   click_at(tab, 1, 0)
   click_at(tab, 19, 0)
-  for post in ["A", "B"] { tab.click("All arcs of post {post}") }
+  select_all_arcs(tab, ["A", "B"])
   expect tab.count(css(".crossing")) == tab.count(css(".unanimous"))
   for part in Storm { level: :supercell, number: 1 }.bolt().stretches {
-    expect tab.count(css(".unanimous[cx='{40 + 40 * part.to.x}'][cy='{610 - 40 * part.to.y}']"))
-      == 1
+    expect glows_at(tab, part.to.x, part.to.y)
   }
 }
 
