@@ -1,7 +1,7 @@
 import test_tabs { BrowserTab, css, open_tab }
 import ./player {
   Pointer, click_at, drag_line, draw_first_spark, next_storm, open_window, place_three_posts,
-  play_stage, select_all_arcs,
+  play_stage, select_all_arcs, sky,
 }
 
 with test_tabs
@@ -25,18 +25,16 @@ test "the page fits the window, and the sky stays put through a whole round" {
   expect gap_above_sky(tab) == top and not tab.overflows_horizontally(css("html"))
 }
 
-fn gap_above_sky(tab: BrowserTab) -> F64 {
-  tab.bounding_box(css("#sky")).y - tab.bounding_box(css("h1")).y
-}
+fn gap_above_sky(tab: BrowserTab) -> F64 { tab.bounding_box(sky).y - tab.bounding_box(css("h1")).y }
 
 test "on a phone that's held sideways, a finger can scroll past the sky" {
   tab = open_window("/?storm=spark-1", 740, 360, :finger)
   tab.scroll_by(css("h1"), 0.0, 220.0)
-  top = tab.bounding_box(css("#sky")).y
+  top = tab.bounding_box(sky).y
   tab.finger_down(css("main"), 40.0, 400.0)
   tab.finger_move(css("main"), 40.0, 250.0)
   tab.finger_up()
-  expect tab.bounding_box(css("#sky")).y < top - 100.0
+  expect tab.bounding_box(sky).y < top - 100.0
 }
 
 // Gives each of these levels a best score of 100.
@@ -89,11 +87,11 @@ test "the whole sky fits in any window, with a finger's width to spare" {
   for width in widths {
     for height in [280, 360, 480, 601, 800] {
       tab.resize(width, height)
-      sky = tab.bounding_box(css("#sky"))
-      expect sky.width <= F64(width) and sky.height <= F64(height) - 44.0
+      box = tab.bounding_box(sky)
+      expect box.width <= F64(width) and box.height <= F64(height) - 44.0
 
       // It also has to be large enough to draw on.
-      expect sky.width >= 290.0
+      expect box.width >= 290.0
     }
   }
 }
@@ -174,8 +172,8 @@ test "in a narrow window, the sky never covers the button that has the focus" {
   // This goes back through every button, as far as the first one under the sky.
   while not tab.is_focused("Draw") {
     tab.press("shift+tab")
-    sky = tab.bounding_box(css("#sky"))
-    expect tab.bounding_box(css("button:focus")).y >= sky.y + sky.height
+    box = tab.bounding_box(sky)
+    expect tab.bounding_box(css("button:focus")).y >= box.y + box.height
   }
 }
 

@@ -1,7 +1,7 @@
 import test_tabs { BrowserTab, css, open_blank_tab, open_tab, role }
 import ./player {
   click_at, flash_short_line, glows_at, next_storm, play_stage, point_to, post_places,
-  select_all_arcs, sketch, standing,
+  select_all_arcs, sketch, sky, standing,
 }
 
 with test_tabs
@@ -91,10 +91,10 @@ test "posts after a flash are free, up to the level's number" {
 test "the next storm starts clean at the same address, where a friend starts from the beginning" {
   tab = open_tab("/?chase=1")
   flash_short_line(tab)
-  for key in ["left", "left", "left", "left", "left"] { tab.press_in(css("#sky"), key) }
+  for key in ["left", "left", "left", "left", "left"] { tab.press_in(sky, key) }
   tab.press("e")
   next_storm(tab)
-  expect tab.is_focused(css("#sky")) and tab.attribute("Draw", "aria-pressed") == "true"
+  expect tab.is_focused(sky) and tab.attribute("Draw", "aria-pressed") == "true"
   tab.press("enter")
   expect tab.address() == "/?chase=1" and sketch(tab) == "" and tab.is_disabled("Undo")
   expect tab.count(css(".bolt, .ring")) == 0 and tab.count(role(:button, "Next storm")) == 0

@@ -1,19 +1,17 @@
 import random
 import test_tabs { BrowserTab, css, wait }
 import ./player {
-  Pointer, Spot, click_at, drag_line, flash_short_line, marks, open_window, point_to, post_places,
-  press, sketch, spot_at, spot_on, standing,
+  Pixel, Pointer, click_at, drag_line, flash_short_line, is_dialog_open, marks, open_window,
+  pixel_at, pixel_on, point_to, post_places, press_pixel, sketch, sky, standing,
 }
 
 with test_tabs
 
-fn double_press(tab: BrowserTab, spot: Spot, pointer: Pointer) {
-  press(tab, spot, pointer)
+fn double_press(tab: BrowserTab, pixel: Pixel, pointer: Pointer) {
+  press_pixel(tab, pixel, pointer)
   wait(150ms)
-  press(tab, spot, pointer)
+  press_pixel(tab, pixel, pointer)
 }
-
-fn is_dialog_open(tab: BrowserTab) -> Bool { tab.count(css("dialog[open]")) > 0 }
 
 // Places a post at (1, 4), and presses a button that asks before it gives that up.
 fn ask_to_leave(tab: BrowserTab, button: Str) {
@@ -26,7 +24,7 @@ test "a double press on Keep playing closes the dialog, and spends no post" {
   (width, height, pointer) = each((1280, 800, Pointer.mouse), (667, 375, Pointer.finger))
   tab = open_window("/?chase=1", width, height, pointer)
   ask_to_leave(tab, "Chase")
-  double_press(tab, spot_on(tab, "Keep playing"), pointer)
+  double_press(tab, pixel_on(tab, "Keep playing"), pointer)
   expect not is_dialog_open(tab) and post_places(tab) == [(1, 4)]
   expect standing(tab) == "Storm 1 of 4, Spark, 5 posts left, Total 0"
 }
@@ -34,14 +32,14 @@ test "a double press on Keep playing closes the dialog, and spends no post" {
 test "nor does it place one in a single storm" {
   tab = open_window("/?storm=spark-1", 1280, 800, :mouse)
   ask_to_leave(tab, "New storm")
-  double_press(tab, spot_on(tab, "Keep playing"), :mouse)
+  double_press(tab, pixel_on(tab, "Keep playing"), :mouse)
   expect post_places(tab) == [(1, 4)] and tab.is_visible("Take back")
 }
 
 test "a double tap on Leave it spends none of the new chase's posts" {
   tab = open_window("/?chase=1", 390, 844, :finger)
   ask_to_leave(tab, "Chase")
-  double_press(tab, spot_on(tab, "Leave it", across: 0.9), :finger)
+  double_press(tab, pixel_on(tab, "Leave it", across: 0.9), :finger)
   expect tab.address() != "/?chase=1" and post_places(tab).is_empty()
   expect standing(tab) == "Storm 1 of 4, Spark, 6 posts left, Total 0"
 }
@@ -51,9 +49,23 @@ test "a double click on Next storm leaves the next storm's sky alone" {
   click_at(tab, 1, 4)
   flash_short_line(tab)
   wait(1s)
-  double_press(tab, spot_on(tab, "Next storm", down: 0.15), :mouse)
+  double_press(tab, pixel_on(tab, "Next storm", down: 0.15), :mouse)
   expect post_places(tab).is_empty() and tab.count(css(".anchor")) == 0
   expect standing(tab) == "Storm 2 of 4, Squall, 5 posts left, Total 29"
+}
+
+test "on a phone that's held sideways, a double tap on Take back doesn't place the post again" {
+  tab = open_window("/?storm=spark-1", 568, 320, :finger)
+  click_at(tab, 1, 4)
+  tab.scroll_by(css(".trace-card"), 0.0, 900.0)
+  button = pixel_on(tab, "Take back", across: 0.07, down: 0.2)
+  double_press(tab, button, :finger)
+  expect post_places(tab).is_empty()
+
+  // The sky has scrolled under the finger, and a later tap there is meant.
+  wait(1s)
+  press_pixel(tab, button, :finger)
+  expect post_places(tab).size == 1
 }
 
 test "a quick press elsewhere still places a post" {
@@ -73,10 +85,10 @@ test "a press is ignored for just half a second, and just within 30 px" {
 
   tab = open_window("/?chase=1", 1280, 800, :mouse)
   ask_to_leave(tab, "Chase")
-  button = spot_on(tab, "Keep playing")
-  press(tab, button, :mouse)
+  button = pixel_on(tab, "Keep playing")
+  press_pixel(tab, button, :mouse)
   wait(delay)
-  press(tab, Spot { x: button.x + off_x, y: button.y + off_y }, :mouse)
+  press_pixel(tab, Pixel { x: button.x + off_x, y: button.y + off_y }, :mouse)
   expect post_places(tab).size == posts
 }
 
@@ -84,19 +96,19 @@ test "a press that's ignored leaves the focus where it was, and the keyboard isn
   (width, height, pointer) = each((1280, 800, Pointer.mouse), (667, 375, Pointer.finger))
   tab = open_window("/?chase=1", width, height, pointer)
   ask_to_leave(tab, "Chase")
-  double_press(tab, spot_on(tab, "Keep playing"), pointer)
+  double_press(tab, pixel_on(tab, "Keep playing"), pointer)
   expect tab.is_focused("Chase")
   point_to(tab, 19, 6)
-  tab.press_in(css("#sky"), "enter")
+  tab.press_in(sky, "enter")
   expect post_places(tab) == [(1, 4), (19, 6)]
 }
 
 test "a button that's worked by a key holds up no press" {
   tab = open_window("/?chase=1", 1280, 800, :mouse)
   ask_to_leave(tab, "Chase")
-  button = spot_on(tab, "Keep playing")
+  button = pixel_on(tab, "Keep playing")
   tab.press_in("Keep playing", "enter")
-  press(tab, button, :mouse)
+  press_pixel(tab, button, :mouse)
   expect post_places(tab) == [(1, 4), (19, 6)]
 }
 
@@ -124,14 +136,14 @@ test "whichever button is pressed, the sky ignores a second press there, and tak
     chosen = rng.below(tab.bounding_boxes(buttons).size)
     if not is_dialog_open(tab) { scroll(tab, tab.bounding_boxes(buttons)[chosen].y, 300.0) }
     box = tab.bounding_boxes(buttons)[chosen]
-    spot = Spot { x: box.x + box.width / 2.0, y: box.y + box.height / 2.0 }
-    press(tab, spot, pointer)
+    pixel = Pixel { x: box.x + box.width / 2.0, y: box.y + box.height / 2.0 }
+    press_pixel(tab, pixel, pointer)
     if not is_dialog_open(tab) {
-      scroll(tab, spot_at(tab, 10, 7).y, spot.y)
-      expect spot_at(tab, 0, 14).y < spot.y < spot_at(tab, 0, 0).y
+      scroll(tab, pixel_at(tab, 10, 7).y, pixel.y)
+      expect pixel_at(tab, 0, 14).y < pixel.y < pixel_at(tab, 0, 0).y
       before = marks(tab)
       wait(150ms)
-      press(tab, spot, pointer)
+      press_pixel(tab, pixel, pointer)
       expect marks(tab) == before
 
       // A post and a line bring out the rest of the buttons.
@@ -150,7 +162,7 @@ test "a double tap on the sky places one post, though the sky jumps when the les
   (height, scrolled) = each((664, 2000.0), (844, 120.0))
   tab = open_window("/?chase=1", 390, height, :finger)
   scroll(tab, scrolled, 0.0)
-  double_press(tab, spot_at(tab, 1, 4), :finger)
+  double_press(tab, pixel_at(tab, 1, 4), :finger)
   expect post_places(tab) == [(1, 4)]
   expect standing(tab) == "Storm 1 of 4, Spark, 5 posts left, Total 0"
 }
@@ -161,13 +173,13 @@ test "in any window, however it's scrolled, a double press places one post, wher
   (address, pointer) = (["/?chase=1", "/?storm=spark-1"][rng.below(2)], Pointer.all[rng.below(2)])
   tab = open_window(address, rng.between(320, 900), rng.between(610, 900), pointer)
   (x, y) = ([1, 19][rng.below(2)], rng.between(2, 12))
-  scroll(tab, spot_at(tab, x, y).y, F64(rng.between(40, 400)))
+  scroll(tab, pixel_at(tab, x, y).y, F64(rng.between(40, 400)))
 
   // No hand comes down on quite the same spot twice.
-  first = spot_at(tab, x, y)
-  press(tab, first, pointer)
+  first = pixel_at(tab, x, y)
+  press_pixel(tab, first, pointer)
   wait(Duration.from_ms(rng.between(50, 450)))
-  press(tab, Spot { x: first.x, y: first.y + F64(rng.between(-29, 29)) }, pointer)
+  press_pixel(tab, Pixel { x: first.x, y: first.y + F64(rng.between(-29, 29)) }, pointer)
   expect marks(tab) == ([(x, y)], "", false)
 }
 
@@ -177,7 +189,7 @@ test "quick clicks at different places each place a post, and a double click sti
   wait(150ms)
   click_at(tab, 19, 2)
   click_at(tab, 11, 11)
-  double_press(tab, spot_at(tab, 8, 8), :mouse)
+  double_press(tab, pixel_at(tab, 8, 8), :mouse)
   click_at(tab, 9, 3)
   expect post_places(tab) == [(1, 4), (19, 2)]
   expect sketch(tab) == "M360 290L400 250M400 250L440 210M440 210L480 170"
@@ -185,13 +197,13 @@ test "quick clicks at different places each place a post, and a double click sti
 
 test "each post's spot is ignored for its own half second, and an ignored press adds no more" {
   tab = open_window("/?storm=spark-1", 390, 844, :finger)
-  press(tab, spot_at(tab, 1, 4), :finger)
+  press_pixel(tab, pixel_at(tab, 1, 4), :finger)
   wait(150ms)
-  press(tab, spot_at(tab, 19, 2), :finger)
+  press_pixel(tab, pixel_at(tab, 19, 2), :finger)
   wait(250ms)
-  press(tab, spot_at(tab, 1, 3), :finger)
+  press_pixel(tab, pixel_at(tab, 1, 3), :finger)
   expect post_places(tab) == [(1, 4), (19, 2)]
   wait(150ms)
-  press(tab, spot_at(tab, 1, 3), :finger)
+  press_pixel(tab, pixel_at(tab, 1, 3), :finger)
   expect post_places(tab) == [(1, 4), (19, 2), (1, 3)]
 }

@@ -1,28 +1,19 @@
 import random { Rng }
 import test_tabs { BrowserTab, css }
-import ./frame
 import ./grid
-import ./player { click_at, drag_line, marks, open_window, post_places, standing }
+import ./player {
+  Place, click_at, drag_line, marks, open_window, post_places, sky, slide, standing, swipe, touch,
+}
 
 with test_tabs
 
-const sky = css("#sky")
-
 fn open_chase() -> BrowserTab { open_window("/?chase=1", 390, 844, :finger) }
-
-fn touch(tab: BrowserTab, finger: Int, x: Int, y: Int) {
-  tab.finger_down(sky, frame.x(x), frame.y(y), finger: finger)
-}
-
-fn slide(tab: BrowserTab, finger: Int, x: Int, y: Int) {
-  tab.finger_move(sky, frame.x(x), frame.y(y), finger: finger)
-}
 
 test "a pinch with one finger held still spends no post, whichever finger lifts first" {
   tab = open_chase()
-  touch(tab, 1, 1, 4)
-  touch(tab, 2, 6, 8)
-  slide(tab, 2, 10, 11)
+  touch(tab, Place(1, 4), finger: 1)
+  touch(tab, Place(6, 8), finger: 2)
+  slide(tab, Place(10, 11), finger: 2)
   for finger in each([1, 2], [2, 1]) { tab.finger_up(finger: finger) }
   expect marks(tab) == ([], "", false)
 }
@@ -30,17 +21,16 @@ test "a pinch with one finger held still spends no post, whichever finger lifts 
 test "the finger that's left from a pinch draws nothing, and the next tap works" {
   tab = open_chase()
   (lifted, left) = each((1, 2), (2, 1))
-  touch(tab, 1, 9, 5)
-  touch(tab, 2, 11, 7)
-  slide(tab, 1, 6, 2)
-  slide(tab, 2, 14, 10)
+  touch(tab, Place(9, 5), finger: 1)
+  touch(tab, Place(11, 7), finger: 2)
+  slide(tab, Place(6, 2), finger: 1)
+  slide(tab, Place(14, 10), finger: 2)
   tab.finger_up(finger: lifted)
-  slide(tab, left, 15, 3)
+  slide(tab, Place(15, 3), finger: left)
   tab.finger_up(finger: left)
   expect marks(tab) == ([], "", false) and tab.is_disabled("Undo")
 
-  touch(tab, 1, 1, 4)
-  tab.finger_up()
+  swipe(tab, [Place(1, 4)], pointer: :finger)
   expect marks(tab) == ([(1, 4)], "", false)
   expect standing(tab) == "Storm 1 of 4, Spark, 5 posts left, Total 0"
 }
@@ -50,7 +40,11 @@ const coach = css(".coach")
 test "a pinch spends no post if its other finger is off the sky" {
   tab = open_chase()
   for finger in each([1, 2], [2, 1]) {
-    if finger == 1 { touch(tab, 1, 1, 13) } else { tab.finger_down(coach, 60.0, 40.0, finger: 2) }
+    if finger == 1 {
+      touch(tab, Place(1, 13), finger: 1)
+    } else {
+      tab.finger_down(coach, 60.0, 40.0, finger: 2)
+    }
   }
 
   tab.finger_move(coach, 160.0, 5.0, finger: 2)
@@ -63,17 +57,15 @@ test "a thumb that rests off the sky doesn't stop a tap" {
   tab = open_chase()
   tab.finger_down(coach, 60.0, 40.0, finger: 2)
   tab.finger_move(coach, 63.0, 38.0, finger: 2)
-  touch(tab, 1, 1, 4)
-  tab.finger_up()
+  swipe(tab, [Place(1, 4)], pointer: :finger)
   expect post_places(tab) == [(1, 4)]
 }
 
 test "a finger that the sky ignores as a double tap still makes a pinch" {
   tab = open_chase()
-  touch(tab, 1, 1, 4)
-  tab.finger_up()
-  touch(tab, 1, 1, 4)
-  touch(tab, 2, 19, 2)
+  swipe(tab, [Place(1, 4)], pointer: :finger)
+  touch(tab, Place(1, 4), finger: 1)
+  touch(tab, Place(19, 2), finger: 2)
   for finger in [2, 1] { tab.finger_up(finger: finger) }
   expect post_places(tab) == [(1, 4)]
 }
@@ -82,11 +74,11 @@ test "a finger that the sky ignores as a double tap still makes a pinch" {
 fn fidget(tab: BrowserTab, edit down: Set<Int>, edit rng: Rng) {
   (finger, point) = (rng.between(1, 3), rng.sample(grid.usable_points, 1)[0])
   if down.add(finger) {
-    touch(tab, finger, point.x, point.y)
+    touch(tab, Place(point.x, point.y), finger: finger)
   } else if rng.below(4) == 0 {
     for key in ["up", "enter"] { tab.press_in(sky, key) }
   } else if rng.below(3) == 0 or down.size == 1 {
-    slide(tab, finger, point.x, point.y)
+    slide(tab, Place(point.x, point.y), finger: finger)
   } else {
     tab.finger_up(finger: finger)
     down.swap_remove(finger)
@@ -105,9 +97,9 @@ test "once two fingers are on the sky, nothing that follows marks it until they'
 
     // The first finger may be part way through a stroke when the second comes.
     points = rng.sample(grid.usable_points, 3)
-    touch(tab, 1, points[0].x, points[0].y)
-    if rng.below(2) == 0 { slide(tab, 1, points[1].x, points[1].y) }
-    touch(tab, 2, points[2].x, points[2].y)
+    touch(tab, Place(points[0].x, points[0].y), finger: 1)
+    if rng.below(2) == 0 { slide(tab, Place(points[1].x, points[1].y), finger: 1) }
+    touch(tab, Place(points[2].x, points[2].y), finger: 2)
     var down = Set.of([1, 2])
     for _ in 0..rng.below(10) { fidget(tab, edit down, edit rng) }
     if rng.below(4) == 0 {
@@ -121,7 +113,6 @@ test "once two fingers are on the sky, nothing that follows marks it until they'
   }
 
   tab.press("escape")
-  touch(tab, 1, 1, 4)
-  tab.finger_up()
+  swipe(tab, [Place(1, 4)], pointer: :finger)
   expect post_places(tab) == [(1, 4)]
 }

@@ -1,5 +1,5 @@
 import test_tabs { BrowserTab, css, open_tab }
-import ./player { Place, click_at, drag_line, number, point_to, post_places, select_all_arcs }
+import ./player { Place, click_at, drag_line, number, point_to, post_places, select_all_arcs, sky }
 
 with test_tabs
 
@@ -83,7 +83,7 @@ test "no line is foreseen from inside the cloud, or while two posts are left" {
 
 test "the keyboard's cursor foresees a line too" {
   tab = open_tab("/?storm=supercell-1")
-  for key in ["up", "enter", "up"] { tab.press_in(css("#sky"), key) }
+  for key in ["up", "enter", "up"] { tab.press_in(sky, key) }
   expect warnings(tab) == (false, false)
   tab.press("right")
   expect warnings(tab) == (true, false) and heights(tab) == ["7.00", "19.00"]

@@ -2,13 +2,11 @@ import random { Rng }
 import test_tabs { BrowserTab, css, open_tab }
 import ./figure { Figure }
 import ./player {
-  Pointer, Spot, click_at, drag_line, marks, open_window, pause, point_to, post_places, sketch,
-  spot_at, standing,
+  Marks, Place, Pointer, click_at, drag_line, marks, open_window, pause, pixel_at, pixel_on,
+  point_to, post_places, press_pixel, sketch, sky, slide, standing, swipe, touch,
 }
 
 with test_tabs
-
-const sky = css("#sky")
 
 test "a drag draws one line, which stops at the edge of the cloud" {
   tab = open_tab("/")
@@ -26,40 +24,33 @@ test "clicks draw from point to point, until the same point is clicked again" {
   expect sketch(tab) == "M240 410L280 490M280 490L360 530"
 }
 
-// Presses at a place in the sky's picture, and lets go a little way off.
-fn shaky_click(tab: BrowserTab, x: F64, y: F64, slip_x: F64, slip_y: F64) {
-  tab.point_at(sky, x, y)
-  tab.pointer_down()
-  tab.point_at(sky, x + slip_x, y + slip_y)
-  tab.pointer_up()
-}
-
 test "a click that slips toward the next point is still a click" {
   tab = open_tab("/")
   click_at(tab, 5, 5)
 
   // That's from just nearer (6, 3) to just nearer (7, 3).
-  shaky_click(tab, 298.0, 490.0, 4.0, 0.0)
+  swipe(tab, [Place { x: 6.45, y: 3.0 }, Place { x: 6.55, y: 3.0 }])
   expect sketch(tab) == "M240 410L280 490" and tab.count(css(".anchor")) == 1
 }
 
-// What the sky shows after each of a run of clicks, which slip by up to `most` each way.
-fn marks_after_clicks(most: Int) -> List<(Text, Int, Int)> {
+// What the sky shows after each of a run of clicks, which slip by up to `most` cells each way.
+fn marks_after_clicks(most: F64) -> List<Marks> {
   tab = open_tab("/?storm=spark-1")
-  var places = random.new(1), slips = random.new(2), marks = List<(Text, Int, Int)>()
+  var places = random.new(1), slips = random.new(2), shown = List<Marks>()
   for _ in 0..25 {
-    (x, y) = (F64(places.between(40, 840)), F64(places.between(50, 610)))
-    shaky_click(tab, x, y, F64(slips.between(-most, most)), F64(slips.between(-most, most)))
-    marks.push((sketch(tab), tab.count(css(".anchor")), post_places(tab).size))
+    place = Place { x: 20.0 * places.float(), y: 14.0 * places.float() }
+    (right, up) = (2.0 * slips.float() - 1.0, 2.0 * slips.float() - 1.0)
+    swipe(tab, [place, place.moved(most * right, most * up)])
+    shown.push(marks(tab))
   }
 
   tab.close()
-  marks
+  shown
 }
 
 test "anywhere in the sky, a shaky click does just what a steady one does" {
   set_time_limit(120s)
-  expect marks_after_clicks(12) == marks_after_clicks(0)
+  expect marks_after_clicks(0.3) == marks_after_clicks(0.0)
 }
 
 test "a click outside the cloud, or Escape, ends a line without using up a post" {
@@ -91,9 +82,7 @@ test "a click on a post's letter plays that post, and doesn't place another" {
   click_at(tab, 1, 0)
   tab.press("escape")
   pause()
-  tab.point_at(sky, 80.0, 580.0)
-  tab.pointer_down()
-  tab.pointer_up()
+  swipe(tab, [Place(1, 0).moved(0.0, 0.75)])
   expect post_places(tab).size == 1 and tab.count(css(".ring")) == 1
 }
 
@@ -101,12 +90,9 @@ test "a click at any edge of a post's sign or balloon doesn't place another post
   tab = open_tab("/")
   click_at(tab, 1, each(0, 4))
   pause()
-  (picture, sign) = (tab.bounding_box(sky), tab.bounding_boxes(css("#posts .solid"))[1])
-  scale = 880.0 / picture.width
+  sign = css("#posts .solid + .solid")
   for (across, down) in [(0.5, 0.0), (0.0, 0.5), (1.0, 0.5), (0.5, 1.0)] {
-    x = (sign.x + sign.width * across - picture.x) * scale
-    y = (sign.y + sign.height * down - picture.y) * scale
-    shaky_click(tab, x, y, 0.0, 0.0)
+    press_pixel(tab, pixel_on(tab, sign, across, down), :mouse)
     expect post_places(tab).size == 1
   }
 }
@@ -122,44 +108,27 @@ test "a drag that starts outside the cloud, or is given up, does nothing" {
   expect sketch(tab) == "" and post_places(tab).is_empty()
 }
 
-// Presses at the first spot, moves through the others, and lets go.
-fn swipe(tab: BrowserTab, pointer: Pointer, way: [Spot]) {
-  box = tab.bounding_box(sky)
-  for i, spot in way {
-    (x, y) = ((spot.x - box.x) * 880.0 / box.width, (spot.y - box.y) * 660.0 / box.height)
-    match pointer {
-      :mouse => {
-        tab.point_at(sky, x, y)
-        if i == 0 { tab.pointer_down() }
-      }
-      :finger => if i == 0 { tab.finger_down(sky, x, y) } else { tab.finger_move(sky, x, y) }
-    }
-  }
-
-  if pointer == :mouse { tab.pointer_up() } else { tab.finger_up() }
-}
-
-// Swipes straight from a grid point, by so many pixels to the right and down.
-fn swipe_from(tab: BrowserTab, pointer: Pointer, x: Int, y: Int, right: F64, down: F64) {
-  start = spot_at(tab, x, y)
-  swipe(tab, pointer, [start, Spot { x: start.x + right, y: start.y + down }])
+// The way from a grid point straight to so many pixels to its right and above it.
+fn way_from(tab: BrowserTab, x: Int, y: Int, right: F64, up: F64) -> List<Place> {
+  cell = pixel_at(tab, 1, 0).x - pixel_at(tab, 0, 0).x
+  [Place(x, y), Place(x, y).moved(right / cell, up / cell)]
 }
 
 test "a finger that swipes off the top or the bottom of the sky spends no post" {
   tab = open_window("/?chase=1", 390, 844, :finger)
-  swipe_from(tab, :finger, 10, 14, 0.0, -120.0)
-  swipe_from(tab, :finger, 1, 0, 0.0, 250.0)
+  swipe(tab, way_from(tab, 10, 14, 0.0, 120.0), pointer: :finger)
+  swipe(tab, way_from(tab, 1, 0, 0.0, -250.0), pointer: :finger)
   expect post_places(tab).is_empty()
   expect standing(tab) == "Storm 1 of 4, Spark, 6 posts left, Total 0"
 }
 
 test "a drag off the sky or back to its start is no click, but a slip is" {
   tab = open_window("/?chase=1", 1280, 800, :mouse)
-  swipe_from(tab, :mouse, 20, 5, 400.0, 0.0)
-  swipe(tab, :mouse, [spot_at(tab, 1, 4), spot_at(tab, 1, 8), spot_at(tab, 1, 4)])
+  swipe(tab, way_from(tab, 20, 5, 400.0, 0.0))
+  swipe(tab, [Place(1, 4), Place(1, 8), Place(1, 4)])
   expect post_places(tab).is_empty()
-  swipe_from(tab, :mouse, 20, 5, 8.0, 0.0)
-  swipe_from(tab, :mouse, 12, 6, 600.0, 0.0)
+  swipe(tab, way_from(tab, 20, 5, 8.0, 0.0))
+  swipe(tab, way_from(tab, 12, 6, 600.0, 0.0))
   expect marks(tab)
     == ([(20, 5)], "M520 370L560 370M560 370L600 370M600 370L640 370M640 370L680 370", false)
 }
@@ -172,12 +141,12 @@ test "wherever a swipe ends, it places and begins nothing, and draws only from i
   tab.set_frame_rate(4)
   for _ in 0..16 {
     start = rng.sample(grid.usable_points, 1)[0]
-    from = spot_at(tab, start.x, start.y)
+    from = Place(start.x, start.y)
 
     // It gets just over half a cell away, and then goes back, or on to somewhere that may be off
     // the sky.
-    (cell, angle) = (spot_at(tab, 1, 0).x - spot_at(tab, 0, 0).x, rng.float() * 6.3)
-    away = Spot { x: from.x + 0.55 * cell * angle.cos(), y: from.y + 0.55 * cell * angle.sin() }
+    angle = rng.float() * 6.3
+    away = from.moved(0.55 * angle.cos(), 0.55 * angle.sin())
     (x, y) = if rng.below(2) == 0 {
       (Int(start.x), Int(start.y))
     } else {
@@ -186,7 +155,7 @@ test "wherever a swipe ends, it places and begins nothing, and draws only from i
 
     // A line may have been begun by an earlier click.
     if rng.below(2) == 0 { click_at(tab, 10, 5) }
-    swipe(tab, pointer, [from, away, spot_at(tab, x, y)])
+    swipe(tab, [from, away, Place(x, y)], pointer: pointer)
 
     end = Point { x: x.clamp(grid.cloud_left, grid.cloud_right), y: y.clamp(0, grid.cloud_top) }
     lines: List<Stretch> = if start.is_in_cloud() and end != start {
@@ -202,14 +171,14 @@ test "wherever a swipe ends, it places and begins nothing, and draws only from i
 
 test "an interrupted touch draws nothing, and nor does one that a second finger joins" {
   tab = open_tab("/")
-  tab.finger_down(sky, 240.0, 410.0)
-  tab.finger_move(sky, 400.0, 210.0)
+  touch(tab, Place(5, 5))
+  slide(tab, Place(9, 10))
   tab.cancel_touch()
   expect sketch(tab) == ""
 
-  tab.finger_down(sky, 240.0, 410.0)
-  tab.finger_down(sky, 80.0, 410.0, finger: 2)
-  tab.finger_move(sky, 280.0, 490.0)
+  touch(tab, Place(5, 5))
+  touch(tab, Place(1, 5), finger: 2)
+  slide(tab, Place(6, 3))
   tab.finger_up(finger: 2)
   tab.finger_up()
   expect sketch(tab) == "" and post_places(tab).is_empty()
@@ -248,7 +217,7 @@ test "a stroke of the eraser takes what it crosses, even if it ends off the sky 
   tab = open_tab("/")
   for x in [6, 14] { drag_line(tab, x, 3, x + 1, 7) }
   tab.click("Erase")
-  swipe(tab, :mouse, [spot_at(tab, 10, 5), spot_at(tab, 25, 5), spot_at(tab, each(10, 25), 5)])
+  swipe(tab, [Place(10, 5), Place(25, 5), Place(each(10, 25), 5)])
   expect marks(tab) == ([], "M280 490L320 330", false)
 }
 

@@ -1,7 +1,7 @@
 import test_tabs { BrowserTab, css, open_tab }
 import ./figure { Figure }
 import ./player {
-  click_at, drag_line, flash_short_line, next_storm, play_stage, post_places, standing,
+  click_at, drag_line, flash_short_line, next_storm, play_stage, post_places, sky, standing,
 }
 import ./storm { Level, Storm }
 
@@ -126,7 +126,7 @@ fn tab_to(tab: BrowserTab, button: Str) {
 test "a whole chase can be played by keyboard, even on no posts until the last storm" {
   set_time_limit(120s)
   tab = open_tab("/?chase=1")
-  tab.focus(css("#sky"))
+  tab.focus(sky)
   for stage in 1..=4 {
     // The first arrow puts the cursor at (1, 4), and the cloud is two steps to the right.
     tab.press("up")

@@ -1,7 +1,7 @@
 import test_tabs { BrowserTab, css, open_blank_tab, open_tab, role, wait }
 import ./player {
   click_at, drag_line, flash_short_line, glows_at, open_window, pause, place_three_posts, point_to,
-  post_places, select_all_arcs, sketch,
+  post_places, select_all_arcs, sketch, sky,
 }
 
 with test_tabs
@@ -150,37 +150,18 @@ test "a round with a take-back scores and counts as usual, and there's none afte
 
 test "by keyboard, a second Enter places nothing, and the emptied round is left unasked" {
   tab = open_tab("/?storm=spark-1")
-  for key in ["up", "enter"] { tab.press_in(css("#sky"), key) }
+  for key in ["up", "enter"] { tab.press_in(sky, key) }
   expect post_places(tab) == [(1, 4)]
   while not tab.is_focused("Take back") { tab.press("tab") }
   tab.press("enter")
   tab.press("enter")
-  expect post_places(tab).is_empty() and tab.is_focused(css("#sky"))
+  expect post_places(tab).is_empty() and tab.is_focused(sky)
   expect tab.has_text(advice, "Place a listening post")
 
   tab.press_in("New storm", "enter")
   expect tab.address() != "/?storm=spark-1" and tab.count(role(:button, "Leave it")) == 0
-  for key in ["up", "enter"] { tab.press_in(css("#sky"), key) }
+  for key in ["up", "enter"] { tab.press_in(sky, key) }
   expect offered_at(tab) == ["Post A"]
-}
-
-test "on a phone that's held sideways, a double tap doesn't place the post again" {
-  tab = open_window("/?storm=spark-1", 568, 320, :finger)
-  click_at(tab, 1, 4)
-  tab.scroll_by(css(".trace-card"), 0.0, 900.0)
-  button = tab.bounding_box("Take back")
-  tab.finger_down("Take back", 8.0, 8.0)
-  tab.finger_up()
-
-  // The sky has scrolled under the finger. A later tap there is meant.
-  sky = tab.bounding_box(css("#sky"))
-  scale = 880.0 / sky.width
-  for placed in [0, 1] {
-    tab.finger_down(css("#sky"), (button.x + 8.0 - sky.x) * scale, (button.y + 8.0 - sky.y) * scale)
-    tab.finger_up()
-    expect post_places(tab).size == placed
-    wait(1s)
-  }
 }
 
 test "a chase has no take-back" {
