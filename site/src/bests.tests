@@ -25,6 +25,26 @@ fn flash_a_scribble(tab: BrowserTab) {
   tab.click("See the flash")
 }
 
+test "a level's best score is kept, and a worse one doesn't replace it" {
+  levels = css(".levels button")
+  tab = open_tab("/?storm=spark-1")
+  flash_short_line(tab)
+  expect tab.texts(levels) == ["Spark best 29", "Squall", "Tempest", "Supercell"]
+  expect tab.texts(css(".next button")) == ["Another Spark"]
+
+  other = open_tab("/?storm=spark-2")
+  draw_second_spark(other)
+  other.click("See the flash")
+  other.click("Try a Squall")
+  expect other.address().starts_with("/?storm=squall-") and other.count(css(".bolt")) == 0
+
+  tab.click("Another Spark")
+  drag_line(tab, 4, 11, 5, 11)
+  tab.click("See the flash")
+  tab.reload()
+  expect tab.texts(levels) == ["Spark best 100", "Squall", "Tempest", "Supercell"]
+}
+
 test "of two tabs that have a storm open, only the first to flash counts, even after a reload" {
   earlier = open_tab("/?storm=spark-1")
   later = open_tab("/?storm=spark-1")

@@ -1,8 +1,5 @@
 import test_tabs { BrowserTab, css, open_blank_tab, open_tab, role }
-import ./player {
-  click_at, flash_short_line, glows_at, next_storm, play_stage, point_to, post_places,
-  select_all_arcs, sketch, sky, standing,
-}
+import ./player { click_at, flash_short_line, glows_at, next_storm, play_stage, point_to, post_places, select_all_arcs, sketch, sky, standing }
 
 with test_tabs
 

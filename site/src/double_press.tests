@@ -1,9 +1,6 @@
 import random
-import test_tabs { BrowserTab, css, wait }
-import ./player {
-  Pixel, Pointer, click_at, drag_line, flash_short_line, is_dialog_open, marks, open_window,
-  pixel_at, pixel_on, point_to, post_places, press_pixel, sketch, sky, standing,
-}
+import test_tabs { BrowserTab, css, open_tab, wait }
+import ./player { Pixel, Pointer, click_at, drag_line, draw_first_spark, flash_short_line, is_dialog_open, marks, open_window, pixel_at, pixel_on, point_to, post_places, press_pixel, sketch, sky, standing }
 
 with test_tabs
 
@@ -52,6 +49,14 @@ test "a double click on Next storm leaves the next storm's sky alone" {
   double_press(tab, pixel_on(tab, "Next storm", down: 0.15), :mouse)
   expect post_places(tab).is_empty() and tab.count(css(".anchor")) == 0
   expect standing(tab) == "Storm 2 of 4, Squall, 5 posts left, Total 29"
+}
+
+test "a double click on See the flash doesn't go on to the button that takes its place" {
+  tab = open_tab("/?storm=spark-1")
+  draw_first_spark(tab)
+  tab.point_at("See the flash", 40.0, 28.0)
+  tab.double_click("See the flash")
+  expect tab.address() == "/?storm=spark-1" and tab.texts(css(".points strong")) == ["100"]
 }
 
 test "on a phone that's held sideways, a double tap on Take back doesn't place the post again" {

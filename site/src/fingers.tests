@@ -1,9 +1,7 @@
 import random { Rng }
 import test_tabs { BrowserTab, css }
 import ./grid
-import ./player {
-  Place, click_at, drag_line, marks, open_window, post_places, sky, slide, standing, swipe, touch,
-}
+import ./player { Place, click_at, drag_line, marks, open_window, post_places, sky, slide, standing, swipe, touch }
 
 with test_tabs
 

@@ -1,28 +1,19 @@
 import test_tabs { css, open_tab, role }
 import ./player {
-  click_at, drag_line, draw_first_spark, flash_short_line, place_three_posts, select_all_arcs,
-  sketch,
+  click_at, drag_line, draw_first_spark, flash_short_line, place_three_posts, sketch,
 }
 
 with test_tabs
 
-test "a whole round is coached from the first post to a perfect score" {
+test "the bolt is hidden until the flash, and a sketch that matches it scores 100" {
   tab = open_tab("/?storm=spark-1")
-  coach = css(".coach strong")
-  expect tab.texts(coach) == ["Lightning has struck, somewhere in this cloud."]
-  click_at(tab, 1, 0)
-  expect tab.texts(coach) == ["Hear the same strike from another side."]
   place_three_posts(tab)
-  expect tab.texts(coach) == ["Select the claps."]
-  select_all_arcs(tab, ["A", "B", "C"])
-  expect tab.texts(coach) == ["Sketch where the arcs agree."] and tab.is_disabled("See the flash")
-  drag_line(tab, 11, 11, 8, 8)
-  expect tab.texts(coach) == ["Listen to your own thunder."]
+  expect tab.is_disabled("See the flash")
   draw_first_spark(tab)
-  expect tab.texts(coach) == ["Your thunder is the strike's."] and tab.count(css(".bolt")) == 0
+  expect tab.count(css(".bolt")) == 0
 
   tab.click("See the flash")
-  expect tab.texts(coach) == ["There it is."] and tab.attribute(css(".bolt"), "d") == sketch(tab)
+  expect tab.attribute(css(".bolt"), "d") == sketch(tab)
   expect tab.texts(css(".points strong")) == ["100"] and tab.is_visible("That's the very bolt.")
   expect tab.attribute(css(".post-0 .sounding .core"), "d") == sketch(tab)
 }

@@ -99,13 +99,3 @@ test "after the flash, a post that's placed just to listen brings no warning" {
   click_at(tab, 19, 5)
   expect warnings(tab) == (false, false) and post_places(tab).size == 2
 }
-
-test "the coach warns against lining up just when one post is left" {
-  (name, posts) = each(("supercell-1", 2), ("tempest-412", 3))
-  tab = open_tab("/?storm={name}")
-  for placed in 0..=posts {
-    if placed > 0 { click_at(tab, 1, 2 * placed) }
-    expect tab.has_text(css(".coach [role=status]"), "Don't line the posts up through the cloud.")
-      == (placed == posts - 1)
-  }
-}

@@ -1,10 +1,7 @@
 import random { Rng }
 import test_tabs { BrowserTab, css, open_tab }
 import ./figure { Figure }
-import ./player {
-  Marks, Place, Pointer, click_at, drag_line, marks, open_window, pause, pixel_at, pixel_on,
-  point_to, post_places, press_pixel, sketch, sky, slide, standing, swipe, touch,
-}
+import ./player { Marks, Place, Pointer, click_at, drag_line, marks, open_window, pause, pixel_at, pixel_on, point_to, post_places, press_pixel, sketch, sky, slide, standing, swipe, touch }
 
 with test_tabs
 

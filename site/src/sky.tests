@@ -1,5 +1,5 @@
 import test_tabs { css, open_tab }
-import ./player { click_at, post_places }
+import ./player { click_at, place_three_posts, post_places }
 
 with test_tabs
 
@@ -13,4 +13,10 @@ test "a click beside the cloud places a post, until they've all been used" {
   click_at(tab, 10, 14)
   click_at(tab, 0, 8)
   expect post_places(tab) == [(1, 0), (19, 4), (10, 14)]
+}
+
+test "a Supercell allows only two posts" {
+  tab = open_tab("/?storm=supercell-7")
+  place_three_posts(tab)
+  expect post_places(tab) == [(1, 0), (19, 0)]
 }

@@ -1,15 +1,10 @@
 import test_tabs { css, open_tab }
 import ./figure { Figure }
 import ./frame
-import ./player {
-  click_at, drag_line, draw_first_spark, draw_second_spark, flash_short_line, next_storm,
-  place_three_posts, post_places, sketch, standing,
-}
+import ./player { click_at, drag_line, flash_short_line, next_storm, post_places, sketch, standing }
 import ./storm { Storm }
 
 with test_tabs
-
-const levels = css(".levels button")
 
 test "an address with no storm, or a bad one, opens a Spark" {
   tab = open_tab(each("/", "/?storm=drizzle-3", "/?storm=squall-0"))
@@ -53,12 +48,6 @@ test "a link opens the same bolt in the browser, at every level" {
   drag_line(tab, 5, 5, 6, 3)
   tab.click("See the flash")
   expect tab.attribute(css(".bolt"), "d") == frame.path(Figure.of(linked.bolt().stretches).links)
-}
-
-test "a Supercell allows only two posts" {
-  tab = open_tab("/?storm=supercell-7")
-  place_three_posts(tab)
-  expect post_places(tab) == [(1, 0), (19, 0)]
 }
 
 test "leaving a storm that's under way asks first, and then leaves nothing of it behind" {
@@ -108,33 +97,6 @@ test "the next level is offered for a score of 90, and not for 84" {
   tab.click("See the flash")
   expect tab.texts(css(".points strong")) == [points] and tab.is_visible(verdict)
   expect tab.texts(css(".next button")).join(", ") == offers
-}
-
-test "a level's best score is kept, and a worse one doesn't replace it" {
-  tab = open_tab("/?storm=spark-1")
-  flash_short_line(tab)
-  expect tab.texts(levels) == ["Spark best 29", "Squall", "Tempest", "Supercell"]
-  expect tab.texts(css(".next button")) == ["Another Spark"]
-
-  other = open_tab("/?storm=spark-2")
-  draw_second_spark(other)
-  other.click("See the flash")
-  other.click("Try a Squall")
-  expect other.address().starts_with("/?storm=squall-") and other.count(css(".bolt")) == 0
-
-  tab.click("Another Spark")
-  drag_line(tab, 4, 11, 5, 11)
-  tab.click("See the flash")
-  tab.reload()
-  expect tab.texts(levels) == ["Spark best 100", "Squall", "Tempest", "Supercell"]
-}
-
-test "a double click on See the flash doesn't go on to the button that takes its place" {
-  tab = open_tab("/?storm=spark-1")
-  draw_first_spark(tab)
-  tab.point_at("See the flash", 40.0, 28.0)
-  tab.double_click("See the flash")
-  expect tab.address() == "/?storm=spark-1" and tab.texts(css(".points strong")) == ["100"]
 }
 
 const chase_button = css(".chase button")
