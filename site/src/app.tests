@@ -1,5 +1,8 @@
 import test_tabs { BrowserTab, css, open_tab }
-import ./player { Pointer, click_at, drag_line, draw_first_spark, next_storm, open_window, place_three_posts, play_stage, select_all_arcs, sky }
+import ./player {
+  Pointer, click_at, drag_line, draw_first_spark, next_storm, open_window, place_three_posts,
+  play_stage, select_all_arcs, sky,
+}
 
 with test_tabs
 

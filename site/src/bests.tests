@@ -153,47 +153,6 @@ test "a tab that has failed to save doesn't wipe out what other tabs have flashe
   expect outcome(tab) == ("100", true, "best 29")
 }
 
-// Saves that every storm of a level has been seen, apart from those with the `spared` numbers.
-fn see_all(tab: BrowserTab, level: Level, spared: [Int], is_heard: Bool = true) {
-  all = List.filled_by(storm.last_number, i => Storm { level, number: i + 1 })
-  seen_now = all.filter(it => not spared.has(it.number))
-  tab.store(:local, "seen", json.encode(seen_now), is_heard: is_heard)
-}
-
-test "New storm and a level's button deal the one storm that's neither seen nor open" {
-  (button, opened) = each(("New storm", "squall-7"), ("Squall", "spark-1"))
-  tab = open_tab("/?storm=squall-7")
-  tab.visit("/?storm={opened}")
-  see_all(tab, :squall, [7, 4321], is_heard: each(true, false))
-  tab.click(button)
-  expect tab.address() == "/?storm=squall-4321"
-}
-
-test "Chase deals the one chase that has no storm seen or open" {
-  tab = open_tab("/?chase=7")
-  tab.visit("/?storm=supercell-8")
-  see_all(tab, :spark, [7, 8, 4321], is_heard: each(true, false))
-  tab.click("Chase")
-  expect tab.address() == "/?chase=4321"
-}
-
-test "an address with no storm opens one that hasn't been seen" {
-  tab = open_blank_tab()
-  see_all(tab, :spark, [9999])
-  tab.visit("/")
-  expect tab.address() == "/?storm=spark-9999"
-}
-
-// A test's first random storm is always number 2870.
-test "once every storm that isn't open has been seen, one of those is dealt" {
-  tab = open_tab("/?storm=spark-2870")
-  see_all(tab, :spark, if each(true, false) { [2870] } else { [] })
-  tab.click("New storm")
-  expect tab.address().starts_with("/?storm=spark-") and tab.address() != "/?storm=spark-2870"
-  flash_a_scribble(tab)
-  expect tab.is_visible(warning)
-}
-
 test "tabs that take turns with two storms each remember the other's flash" {
   set_time_limit(120s)
   tabs = [1, 2, 1, 2].map(number => open_tab("/?storm=spark-{number}"))

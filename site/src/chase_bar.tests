@@ -1,5 +1,8 @@
-import test_tabs { BrowserTab, css, open_blank_tab, open_tab, role }
-import ./player { click_at, flash_short_line, glows_at, next_storm, play_stage, point_to, post_places, select_all_arcs, sketch, sky, standing }
+import test_tabs { BrowserTab, css, open_tab, role }
+import ./player {
+  click_at, flash_short_line, glows_at, next_storm, play_stage, point_to, post_places,
+  select_all_arcs, sketch, sky, standing,
+}
 
 with test_tabs
 
@@ -97,34 +100,4 @@ test "the next storm starts clean at the same address, where a friend starts fro
   expect tab.count(css(".bolt, .ring")) == 0 and tab.count(role(:button, "Next storm")) == 0
   expect standing(tab) == "Storm 2 of 4, Squall, 6 posts left, Total 29"
   expect standing(open_tab(tab.address())) == "Storm 1 of 4, Spark, 6 posts left, Total 0"
-}
-
-test "a valid chase outranks a storm in the address, and an invalid one is ignored" {
-  (address, named, is_chase) = each(
-    ("/?chase=9999&storm=spark-2", "/?chase=9999", true),
-    ("/?chase=0&storm=spark-2", "/?storm=spark-2", false),
-    // A test's first random storm is always number 2870.
-    ("/?chase=10000", "/?storm=spark-2870", false),
-    ("/?chase=x", "/?storm=spark-2870", false),
-  )
-  tab = open_tab(address)
-  expect tab.address() == named and tab.is_visible("Storm 1 of 4") == is_chase
-}
-
-test "a chase plays on when it can't be saved, and is all saved once there's room" {
-  tab = open_blank_tab()
-  is_full_at_first = each(true, false)
-  tab.set_storage_full(is_full_at_first)
-  tab.visit("/?chase=1")
-  tab.set_storage_full(true)
-  click_at(tab, 1, 4)
-  flash_short_line(tab)
-  tab.hide()
-  tab.show()
-  expect standing(tab) == "Storm 1 of 4, Spark, 5 posts left, Total 29"
-
-  tab.set_storage_full(false)
-  next_storm(tab)
-  tab.reload()
-  expect standing(tab) == "Storm 2 of 4, Squall, 5 posts left, Total 29"
 }

@@ -1,4 +1,7 @@
+import json
+import test_tabs { BrowserTab, css, open_blank_tab, open_tab }
 import ./chase { Chase }
+import ./player { drag_line, flash_short_line }
 import ./progress { ChaseProgress, Progress }
 import ./round { Round }
 
@@ -29,4 +32,53 @@ test "no storm of an open chase is dealt singly, until the chase is given up" {
   expect storms_to_deal(:supercell, open, seen).map(it => it.name()) == ["supercell-2"]
   open.give_up(:chase(1))
   expect storms_to_deal(:supercell, open, seen).size == 2
+}
+
+// Saves that every storm of a level has been seen, apart from those with the `spared` numbers.
+fn see_all(tab: BrowserTab, level: Level, spared: [Int], is_heard: Bool = true) {
+  tab.store(:local, "seen", json.encode(storms_but(level, spared)), is_heard: is_heard)
+}
+
+test "New storm and a level's button deal the one storm that's neither seen nor open"
+    with test_tabs {
+  (button, opened) = each(("New storm", "squall-7"), ("Squall", "spark-1"))
+  tab = open_tab("/?storm=squall-7")
+  tab.visit("/?storm={opened}")
+  see_all(tab, :squall, [7, 4321], is_heard: each(true, false))
+  tab.click(button)
+  expect tab.address() == "/?storm=squall-4321"
+}
+
+test "Chase deals the one chase that has no storm seen or open" with test_tabs {
+  tab = open_tab("/?chase=7")
+  tab.visit("/?storm=supercell-8")
+  see_all(tab, :spark, [7, 8, 4321], is_heard: each(true, false))
+  tab.click("Chase")
+  expect tab.address() == "/?chase=4321"
+}
+
+test "an address with no storm opens one that hasn't been seen" with test_tabs {
+  tab = open_blank_tab()
+  see_all(tab, :spark, [9999])
+  tab.visit("/")
+  expect tab.address() == "/?storm=spark-9999"
+}
+
+// A test's first random storm is always number 2870.
+test "Another Spark isn't the one that's just been seen" with test_tabs {
+  tab = open_tab("/?storm=spark-2870")
+  drag_line(tab, 5, 5, 6, 3)
+  tab.click("See the flash")
+  tab.press_in("Another Spark", "enter")
+  expect tab.address() != "/?storm=spark-2870" and tab.count(css(".bolt")) == 0
+}
+
+// A test's first random storm is always number 2870.
+test "once every storm that isn't open has been seen, one of those is dealt" with test_tabs {
+  tab = open_tab("/?storm=spark-2870")
+  see_all(tab, :spark, if each(true, false) { [2870] } else { [] })
+  tab.click("New storm")
+  expect tab.address().starts_with("/?storm=spark-") and tab.address() != "/?storm=spark-2870"
+  flash_short_line(tab)
+  expect tab.is_visible("You've seen this bolt before, so this doesn't count toward your best.")
 }

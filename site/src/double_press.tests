@@ -1,6 +1,9 @@
 import random
 import test_tabs { BrowserTab, css, open_tab, wait }
-import ./player { Pixel, Pointer, click_at, drag_line, draw_first_spark, flash_short_line, is_dialog_open, marks, open_window, pixel_at, pixel_on, point_to, post_places, press_pixel, sketch, sky, standing }
+import ./player {
+  Pixel, Pointer, click_at, drag_line, draw_first_spark, flash_short_line, is_dialog_open, marks,
+  open_window, pixel_at, pixel_on, point_to, post_places, press_pixel, sketch, sky, standing,
+}
 
 with test_tabs
 

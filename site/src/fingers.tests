@@ -1,7 +1,9 @@
 import random { Rng }
 import test_tabs { BrowserTab, css }
 import ./grid
-import ./player { Place, click_at, drag_line, marks, open_window, post_places, sky, slide, standing, swipe, touch }
+import ./player {
+  Place, click_at, drag_line, marks, open_window, post_places, sky, slide, standing, swipe, touch,
+}
 
 with test_tabs
 

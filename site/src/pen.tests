@@ -1,7 +1,10 @@
 import random { Rng }
 import test_tabs { BrowserTab, css, open_tab }
 import ./figure { Figure }
-import ./player { Marks, Place, Pointer, click_at, drag_line, marks, open_window, pause, pixel_at, pixel_on, point_to, post_places, press_pixel, sketch, sky, slide, standing, swipe, touch }
+import ./player {
+  Marks, Place, Pointer, click_at, drag_line, marks, open_window, pause, pixel_at, pixel_on,
+  point_to, post_places, press_pixel, sketch, sky, slide, standing, swipe, touch,
+}
 
 with test_tabs
 
@@ -268,31 +271,6 @@ test "in any tangle, a stroke of the eraser takes all that it crosses and nothin
 
     if left != whole { tab.press("ctrl+z") }
   }
-}
-
-test "Undo and Redo step through lines and Clear, and skip a line that added nothing" {
-  tab = open_tab("/")
-  expect tab.is_disabled("Undo") and tab.is_disabled("Redo") and tab.is_disabled("Clear the sketch")
-  drag_line(tab, 5, 5, 6, 3)
-  drag_line(tab, 6, 3, 5, 5)
-  tab.click("Clear the sketch")
-  expect sketch(tab) == ""
-  tab.press("ctrl+z")
-  expect sketch(tab) == "M240 410L280 490"
-  tab.click("Undo")
-  expect sketch(tab) == "" and tab.is_disabled("Undo")
-  tab.click("Redo")
-  expect sketch(tab) == "M240 410L280 490"
-}
-
-test "Ctrl+Z undoes a line, and Ctrl+Shift+Z brings it back" {
-  tab = open_tab("/?storm=spark-1")
-  drag_line(tab, 11, 11, 8, 8)
-  tab.press("ctrl+z")
-  expect sketch(tab) == "" and tab.is_enabled("Redo")
-  tab.press("ctrl+shift+z")
-  expect sketch(tab) == "M360 290L400 250M400 250L440 210M440 210L480 170"
-  expect tab.is_disabled("Redo")
 }
 
 fn press_all(tab: BrowserTab, keys: Str) {

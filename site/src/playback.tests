@@ -106,3 +106,10 @@ test "a take-back stops the thunder at its post, and no other" with Speaker = Fa
   wait(500ms)
   expect tab.count(css(".ring")) == 0 and Speaker.stop.calls.size == 1
 }
+
+test "a muted page stays muted" {
+  tab = open_tab("/")
+  tab.press("m")
+  tab.reload()
+  expect tab.attribute("Mute", "aria-pressed") == "true"
+}

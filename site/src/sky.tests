@@ -1,4 +1,4 @@
-import test_tabs { css, open_tab }
+import test_tabs { open_tab }
 import ./player { click_at, place_three_posts, post_places }
 
 with test_tabs

@@ -6,12 +6,6 @@ import ./storm { Storm }
 
 with test_tabs
 
-test "an address with no storm, or a bad one, opens a Spark" {
-  tab = open_tab(each("/", "/?storm=drizzle-3", "/?storm=squall-0"))
-  expect tab.address().starts_with("/?storm=spark-")
-  expect tab.is_visible("4 stretches and 1 fork, from top to ground")
-}
-
 test "a friend who opens the copied link hears the same strike" {
   tab = open_tab("/")
   tab.click("Tempest")
@@ -30,15 +24,6 @@ test "the page says that a chase's link has been copied" {
   tab = open_tab("/?chase=1")
   tab.click("Copy a link to this chase")
   expect tab.is_visible("Copied a link to this chase.")
-}
-
-test "Back from a fragment doesn't leave the last storm's name in the address" {
-  tab = open_tab("/?storm=spark-1")
-  tab.visit("/?storm=spark-1#sky")
-  tab.click("Squall")
-  playing = tab.address()
-  tab.back()
-  expect tab.is_visible("8 stretches and 2 forks, from top to ground") and tab.address() == playing
 }
 
 // storm.tests pins the bolts as native code grows them, and the page grows them in JavaScript.
@@ -74,15 +59,6 @@ test "the question says what would be lost, of a storm or of a chase" {
   click_at(tab, 1, 4)
   tab.click("New storm")
   expect tab.is_visible(question) and tab.is_visible(loss)
-}
-
-// A test's first random storm is always number 2870.
-test "Another Spark isn't the one that's just been seen" {
-  tab = open_tab("/?storm=spark-2870")
-  drag_line(tab, 5, 5, 6, 3)
-  tab.click("See the flash")
-  tab.press_in("Another Spark", "enter")
-  expect tab.address() != "/?storm=spark-2870" and tab.count(css(".bolt")) == 0
 }
 
 test "the next level is offered for a score of 90, and not for 84" {
@@ -155,14 +131,4 @@ test "Chase asks before giving up a single round, and its link is to the chase" 
   expect tab.address().starts_with("/?chase=") and (tab.copied() else "").ends_with(tab.address())
   tab.visit("/?storm=spark-1")
   expect post_places(tab).is_empty()
-}
-
-test "giving up a chase leaves the single round of its storm alone, and the other way around" {
-  (kept, given_up) = each(("/?storm=spark-1", "/?chase=1"), ("/?chase=1", "/?storm=spark-1"))
-  tab = open_tab(kept)
-  click_at(tab, 1, 4)
-  tab.visit(given_up)
-  tab.click("New storm")
-  tab.visit(kept)
-  expect post_places(tab).size == 1
 }

@@ -1,6 +1,8 @@
 import test_tabs { BrowserTab, css, open_tab }
 import ./figure { Figure }
-import ./player { click_at, drag_line, flash_short_line, next_storm, play_stage, post_places, sky, standing }
+import ./player {
+  click_at, drag_line, flash_short_line, next_storm, play_stage, post_places, sky, standing,
+}
 import ./storm { Level, Storm }
 
 with test_tabs

@@ -1,5 +1,8 @@
-import test_tabs { BrowserTab, css, open_blank_tab, open_tab, role, wait }
-import ./player { click_at, drag_line, flash_short_line, glows_at, open_window, pause, place_three_posts, point_to, post_places, select_all_arcs, sketch, sky }
+import test_tabs { BrowserTab, css, open_blank_tab, open_tab, role }
+import ./player {
+  click_at, drag_line, flash_short_line, glows_at, open_window, pause, place_three_posts, point_to,
+  post_places, select_all_arcs, sketch, sky,
+}
 
 with test_tabs
 

@@ -1,6 +1,9 @@
 import test_tabs { css, open_tab }
 import ./figure { Figure }
-import ./player { click_at, drag_line, draw_first_spark, glows_at, number, pause, place_three_posts, point_to, select_all_arcs }
+import ./player {
+  click_at, drag_line, draw_first_spark, glows_at, number, pause, place_three_posts, point_to,
+  select_all_arcs,
+}
 import ./shapes { at }
 import ./storm { Storm }
 

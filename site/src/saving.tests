@@ -1,6 +1,6 @@
 import random
 import test_tabs { BrowserTab, css, open_blank_tab, open_tab }
-import ./player { click_at, drag_line, post_places, sketch }
+import ./player { click_at, drag_line, flash_short_line, next_storm, post_places, sketch, standing }
 
 with test_tabs
 
@@ -106,13 +106,6 @@ test "a round that has never been saved plays on too" {
   expect sketch(tab) == "M240 410L280 490" and post_places(tab) == [(1, 4)]
 }
 
-test "a muted page stays muted" {
-  tab = open_tab("/")
-  tab.press("m")
-  tab.reload()
-  expect tab.attribute("Mute", "aria-pressed") == "true"
-}
-
 type Move = place_post | draw | flash | follow_link | back | reload | new_storm
 
 const addresses: List<Text> = ["/?storm=spark-1", "/?storm=spark-2", "/?storm=squall-1", "/"]
@@ -155,4 +148,32 @@ test "wherever a tab goes, each storm's round lasts until the player gives it up
     if move is :place_post | :draw | :flash { work[here] = work_shown(tab) }
     expect work_shown(tab) == (work.get(tab.address()) else untouched)
   }
+}
+
+test "a chase plays on when it can't be saved, and is all saved once there's room" {
+  tab = open_blank_tab()
+  is_full_at_first = each(true, false)
+  tab.set_storage_full(is_full_at_first)
+  tab.visit("/?chase=1")
+  tab.set_storage_full(true)
+  click_at(tab, 1, 4)
+  flash_short_line(tab)
+  tab.hide()
+  tab.show()
+  expect standing(tab) == "Storm 1 of 4, Spark, 5 posts left, Total 29"
+
+  tab.set_storage_full(false)
+  next_storm(tab)
+  tab.reload()
+  expect standing(tab) == "Storm 2 of 4, Squall, 5 posts left, Total 29"
+}
+
+test "giving up a chase leaves the single round of its storm alone, and the other way around" {
+  (kept, given_up) = each(("/?storm=spark-1", "/?chase=1"), ("/?chase=1", "/?storm=spark-1"))
+  tab = open_tab(kept)
+  click_at(tab, 1, 4)
+  tab.visit(given_up)
+  tab.click("New storm")
+  tab.visit(kept)
+  expect post_places(tab).size == 1
 }
