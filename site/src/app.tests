@@ -1,10 +1,22 @@
 import test_tabs { BrowserTab, css, open_tab }
 import ./player {
-  Pointer, click_at, drag_line, draw_first_spark, next_storm, open_window, place_three_posts,
-  play_stage, select_all_arcs, sky,
+  Pointer, click_at, drag_line, draw_first_spark, glows_at, next_storm, open_window,
+  place_three_posts, play_stage, select_all_arcs, sky,
 }
 
 with test_tabs
+
+test "the README's first round goes as it says" {
+  tab = open_tab("/?storm=spark-1")
+  for (x, y) in [(1, 4), (19, 2), (12, 13)] { click_at(tab, x, y) }
+  select_all_arcs(tab, ["A", "B", "C"])
+  expect [(11, 11), (8, 8), (9, 3), (8, 0), (6, 0)].all(((x, y)) => glows_at(tab, x, y))
+  expect tab.count(css(".unanimous")) == 5
+  draw_first_spark(tab)
+  expect tab.texts(css(".likeness")) == List.filled(3, "100% alike")
+  tab.click("See the flash")
+  expect tab.texts(css(".points strong")) == ["100"] and tab.is_visible("That's the very bolt.")
+}
 
 test "the page fits the window, and the sky stays put through a whole round" {
   set_time_limit(120s)
