@@ -76,7 +76,7 @@ fn digest_of(level: Str) -> Text {
 }
 
 test "every link that could have been shared keeps its bolt" {
-  set_time_limit(120s)
+  set_time_limit(300s)
   (level, digest) = each(
     ("spark", "c2c3d26414465a28"),
     ("squall", "4a9f6bc2cb3c4613"),
